@@ -1,0 +1,16 @@
+// What the scenes share: the clients that call the server, and the requests that set things up.
+import json
+import server/scenarios { TestClient, as_user }
+
+pub const admin_token: Str = "the admin's token for tests"
+
+pub fn with_token(name: Str, token: Str) -> TestClient {
+  as_user(name).with_header("authorization", "Bearer {token}")
+}
+
+pub fn admin() -> TestClient { with_token("admin", admin_token) }
+
+pub fn add_researcher(name: Str) -> TestClient {
+  added = admin().post("/researchers", json.object().text("name", name).finish())
+  with_token(name, added.text_at("token"))
+}

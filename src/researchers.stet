@@ -1,0 +1,25 @@
+// The admin adds researchers, and hands out their tokens.
+import json { Json }
+import server/auth
+import server/db { Tx }
+import server/http { Staff }
+import server/row
+import server/verbs { Verbs }
+import ./access
+
+// A token is never stored, so a retry can't be sent the same one. It gets a new one.
+pub fn add_routes(edit router: http.Router<Text>) {
+  router.change("POST /researchers", add_researcher, key: :ignored)
+}
+
+type Name = Text where 1 <= it.char_count() <= 200
+data NewResearcher is Json { name: Name }
+
+fn add_researcher(admin: Staff<Text>, edit tx: Tx, new: NewResearcher) -> http.Response {
+  token = auth.new_token()
+  id = row.required(tx.execute_one<Int>("""
+    insert into {access.researchers(admin)} (name, token_hash) values ({new.name}, {token.hash})
+    returning id
+    """))
+  http.json(201, json.object().int("id", id).finish()).with_token("token", token)
+}
