@@ -1,0 +1,75 @@
+// Who buys from whom, and who peers with whom, among networks that are numbered from 0.
+
+// What a neighbor is to a network. A route through an earlier case is preferred.
+pub type Via = customer | peer | provider
+
+pub type Kind = provider_of | peer_of
+
+// Reads as a sentence: a is a provider of b, or a is a peer of b.
+pub data Link { a: Size, kind: Kind, b: Size }
+
+data Neighbors { providers: List<Size> = [], peers: List<Size> = [], customers: List<Size> = [] }
+
+pub type Graph { pub readonly links: List<Link>, neighbors: List<Neighbors> }
+  claim every link in @links { link.a < @neighbors.size and link.b < @neighbors.size }
+
+  // The lists of neighbors say just what the links do.
+  claim every to in 0..@neighbors.size {
+    every via: Via {
+      every from: Size {
+        @neighbors[to].seeing_it_as(via).has(from) == is_step(@links, from, via, to)
+      }
+    }
+  }
+
+// Whether `to` is a customer, a peer or a provider of `from`, as `via` says.
+pub spec fn is_step(links: [Link], from: Size, via: Via, to: Size) -> Bool {
+  match via {
+    :customer => links.has(Link { a: from, kind: :provider_of, b: to })
+    :peer => links.has(Link { a: from, kind: :peer_of, b: to })
+      or links.has(Link { a: to, kind: :peer_of, b: from })
+    :provider => links.has(Link { a: to, kind: :provider_of, b: from })
+  }
+}
+
+fn Neighbors.seeing_it_as(self, via: Via) -> [Size] {
+  match via {
+    :customer => @providers
+    :peer => @peers
+    :provider => @customers
+  }
+}
+
+pub fn Graph.new(size: Size) -> Graph {
+  claim result.size() == size and result.links.is_empty()
+
+  Graph { links: [], neighbors: List.filled(size, Neighbors {}) }
+}
+
+pub fn Graph.size(self) -> Size { @neighbors.size }
+
+pub fn Graph.add(edit self, link: Link) {
+  require link.a < @size() and link.b < @size()
+  claim @links == old @links + [link] and @size() == (old self).size()
+
+  @links.push(link)
+  match link.kind {
+    :provider_of => {
+      @neighbors[link.a].customers.push(link.b)
+      @neighbors[link.b].providers.push(link.a)
+    }
+    :peer_of => {
+      @neighbors[link.a].peers.push(link.b)
+      @neighbors[link.b].peers.push(link.a)
+    }
+  }
+}
+
+// Returns the networks that have `network` as a customer, a peer or a provider, as `via` says.
+pub fn Graph.listeners(self, network: Size, via: Via) -> [Size] {
+  require network < @size()
+  claim every from: Size { result.has(from) == is_step(@links, from, via, network) }
+  claim every from in result { from < @size() }
+
+  @neighbors[network].seeing_it_as(via)
+}
