@@ -1,6 +1,6 @@
 // Works out every network's preferred route to one destination. As in BGP, a network chooses among
 // the routes that its neighbors have chosen and are willing to share.
-import ./graph { Graph, Via, is_step }
+import ./graph { Graph, Link, Via, is_step }
 
 // `next` is the neighbor that gets the traffic. The destination's own route has no hops, and counts
 // as a customer's, since it's shared with everyone as those are.
@@ -19,43 +19,171 @@ pub fn is_shared(learned: Via, seen_as: Via) -> Bool {
   learned == :customer or seen_as == :provider
 }
 
+// ## What makes a set of routes right
+
+// Each route but the destination's adds one real link to a route that the neighbor shares.
+spec fn is_sound(links: [Link], destination: Size, best: [Route?]) -> Bool {
+  destination < best.size
+    and best[destination] == Route { via: :customer, hops: 0, next: destination }
+    and every network, found in best {
+      if network != destination and found is some(route) {
+        route.next < best.size
+          and is_step(links, network, route.via, route.next)
+          and best[route.next] is some(theirs)
+          and route.hops == theirs.hops + 1
+          and is_shared(theirs.via, route.via)
+      }
+    }
+}
+
+// Whether `held` is a route that an offer with these fields wouldn't beat.
+spec fn is_as_good(held: Route?, via: Via, hops: Int, next: Int) -> Bool {
+  held is some(route)
+    and (Int(route.via) < Int(via)
+      or (route.via == via and (route.hops < hops or (route.hops == hops and route.next <= next))))
+}
+
+// Nobody who sees `network` as `via` would gain by switching to its route.
+spec fn is_heard(links: [Link], best: [Route?], network: Size, via: Via) -> Bool {
+  if network < best.size and best[network] is some(own) and is_shared(own.via, via) {
+    every listener in 0..best.size {
+      if is_step(links, listener, via, network) {
+        is_as_good(best[listener], via, own.hops + 1, network)
+      }
+    }
+  } else {
+    true
+  }
+}
+
+// ## The search
+
 // `levels[n]` lists the networks whose route has n hops.
-data Search { best: List<Route?>, levels: List<List<Size>> }
+type Search { best: List<Route?>, levels: List<List<Size>> }
+  claim every hops, level in @levels {
+    every network in level {
+      network < @best.size and @best[network] is some(route) and route.hops == hops
+    }
+  }
+  claim every network, found in @best {
+    if found is some(route) {
+      route.hops < @levels.size and @levels[route.hops].has(network)
+    }
+  }
+
+// Every network has announced its route to the kinds of neighbor before `via`, and so has each
+// whose route is shorter than `hops` to `via`. No route is any further along than that allows.
+spec fn has_reached(links: [Link], best: [Route?], via: Via, hops: Int) -> Bool {
+  every network, found in best {
+    if found is some(route) {
+      (Int(route.via) < Int(via) or (route.via == via and route.hops <= hops + 1))
+        and every kind: Via {
+          if Int(kind) < Int(via) or (kind == via and route.hops < hops) {
+            is_heard(links, best, network, kind)
+          }
+        }
+    }
+  }
+}
+
+// No route was lost or changed, except for a lower `next`. Any new one has this `via` and `hops`.
+spec fn has_grown(before: [Route?], after: [Route?], via: Via, hops: Int) -> Bool {
+  after.size == before.size and every network in 0..before.size {
+    if before[network] is some(was) {
+      after[network] is some(now)
+        and now.via == was.via
+        and now.hops == was.hops
+        and now.next <= was.next
+    } else {
+      if after[network] is some(now) { now.via == via and now.hops == hops }
+    }
+  }
+}
 
 pub type Routes { graph: read Graph, pub readonly destination: Size, search: Search }
+  claim @search.best.size == @graph.size()
+  claim is_sound(@graph.links, @destination, @search.best)
+  claim every network in 0..@search.best.size {
+    every via: Via { is_heard(@graph.links, @search.best, network, via) }
+  }
 
 // Takes time in proportion to the size of the graph.
 pub fn routes_to(graph: Graph, destination: Size) -> Routes {
   require destination < graph.size()
+  claim result.destination == destination and identical(result.graph, graph)
 
-  var search = Search { best: List.filled(graph.size(), none), levels: [[destination]] }
-  search.best[destination] = Route { via: :customer, hops: 0, next: destination }
+  var best: List<Route?> = List.filled(graph.size(), none)
+  best[destination] = Route { via: :customer, hops: 0, next: destination }
+  var search = Search { best, levels: [[destination]] }
 
   // Better routes go first, so a route's kind and length never change once it's been passed on.
-  search.spread(graph, :customer)
-  search.spread(graph, :peer)
-  search.spread(graph, :provider)
+  search.spread(graph, destination, :customer)
+  search.spread(graph, destination, :peer)
+  search.spread(graph, destination, :provider)
   Routes { graph, destination, search }
 }
 
 // Finds all the routes through one kind of neighbor, shortest first.
-fn Search.spread(edit self, graph: Graph, via: Via) {
+fn Search.spread(edit self, graph: Graph, destination: Size, via: Via) {
+  proved require @best.size == graph.size() and is_sound(graph.links, destination, @best)
+  proved require has_reached(graph.links, @best, via, 0)
+  claim @best.size == graph.size() and is_sound(graph.links, destination, @best)
+  claim has_reached(graph.links, @best, via, @levels.size)
+
   var hops: Size = 0
   while hops < @levels.size {
-    for network in copy @levels[hops] { @announce(graph, network, via) }
+    invariant @best.size == graph.size() and is_sound(graph.links, destination, @best)
+    invariant has_reached(graph.links, @best, via, hops)
+
+    spec before = @best
+    level = copy @levels[hops]
+    for at, network in level {
+      invariant has_grown(before, @best, via, hops + 1)
+        and is_sound(graph.links, destination, @best)
+      invariant every done in level[..at] { is_heard(graph.links, @best, done, via) }
+
+      @announce(graph, destination, network, via)
+    }
+
     hops += 1
   }
 }
 
-fn Search.announce(edit self, graph: Graph, network: Size, via: Via) {
+fn Search.announce(edit self, graph: Graph, destination: Size, network: Size, via: Via) {
+  proved require @best.size == graph.size() and is_sound(graph.links, destination, @best)
+  proved require network < @best.size and @best[network] is some(own) and every found in @best {
+    if found is some(route) {
+      Int(route.via) < Int(via) or (route.via == via and route.hops <= own.hops + 1)
+    }
+  }
+
+  claim is_sound(graph.links, destination, @best) and is_heard(graph.links, @best, network, via)
+  claim old @best[network] is some(own) and has_grown(old @best, @best, via, own.hops + 1)
+
   own = @best[network] else panic("a network is only listed once it has a route")
   if not is_shared(own.via, via) { return }
 
   offer = Route { via, hops: own.hops + 1, next: network }
-  for listener in graph.listeners(network, via) { @consider(listener, offer) }
+  listeners = graph.listeners(network, via)
+  for at, listener in listeners {
+    invariant has_grown(old @best, @best, via, offer.hops)
+      and is_sound(graph.links, destination, @best)
+    invariant every done in listeners[..at] { is_as_good(@best[done], via, offer.hops, network) }
+
+    @consider(listener, offer)
+  }
 }
 
 fn Search.consider(edit self, network: Size, offer: Route) {
+  proved require network < @best.size and offer.hops <= @levels.size
+  proved require if @best[network] is some(held) and offer.beats(held) { held.hops == offer.hops }
+  claim @best
+    == if old @best[network] is some(held) and not offer.beats(held) {
+      old @best
+    } else {
+      (old @best).with_item_at(network, offer)
+    }
+
   if @best[network] is some(held) {
     if offer.beats(held) { @best[network] = offer }
     return
@@ -66,15 +194,90 @@ fn Search.consider(edit self, network: Size, offer: Route) {
   @levels[offer.hops].push(network)
 }
 
-pub fn Routes.from(self, source: Size) -> Route? { @search.best[source] }
+// ## Paths
+
+pub fn Routes.size(self) -> Size { @search.best.size }
+
+pub fn Routes.from(self, source: Size) -> Route? {
+  require source < @size()
+
+  @search.best[source]
+}
+
+// Each step is over a link, and once a step isn't up to a provider, every later one is down to a
+// customer. So only that one step can be to a peer.
+pub spec fn climbs_crosses_descends(links: [Link], path: [Size]) -> Bool {
+  every i in 1..path.size {
+    is_step(links, path[i - 1], :provider, path[i])
+      or ((is_step(links, path[i - 1], :peer, path[i])
+          or is_step(links, path[i - 1], :customer, path[i]))
+        and only_descends(links, path, from: i))
+  }
+}
+
+pub spec fn only_descends(links: [Link], path: [Size], from: Int) -> Bool {
+  every i in 1..path.size {
+    if i > from { is_step(links, path[i - 1], :customer, path[i]) }
+  }
+}
+
+// Each network on the path hands the traffic to the next one.
+spec fn follows(best: [Route?], path: [Size]) -> Bool {
+  every i, network in path {
+    network < best.size
+      and best[network] is some(route)
+      and route.hops == path.size - 1 - i
+      and if i + 1 < path.size { route.next == path[i + 1] }
+  }
+}
 
 // Returns the networks from `source` to the destination, with both ends.
 pub fn Routes.path(self, source: Size) -> List<Size>? {
+  require source < @size()
+  claim (result is none) == (@from(source) is none)
+  claim if result is some(path) {
+    path.first() == source and path.last() == @destination and follows(@search.best, path)
+  }
+
+  claim if result is some(path) and @from(source) is some(route) and path.size > 1 {
+    is_step(@graph.links, source, route.via, path[1])
+  }
+
+  claim if result is some(path) { climbs_crosses_descends(@graph.links, path) }
+  claim if result is some(path) {
+    every i in 0..path.size {
+      every j in 0..i { path[i] != path[j] }
+    }
+  }
+
   var route = try @from(source), path: List<Size> = [source]
+  spec hops = route.hops
   while route.hops > 0 {
+    invariant path.size + route.hops == hops + 1 and path.size > 0 and path[0] == source
+    invariant every i, network in path {
+      network < @size()
+        and @search.best[network] is some(own)
+        and own.hops == hops - i
+        and if i + 1 < path.size { own.next == path[i + 1] } else { own == route }
+        and if own.via != :provider and i + 1 < path.size {
+          route.via == :customer and only_descends(@graph.links, path, from: i + 1)
+        }
+    }
+
     path.push(route.next)
     route = @from(route.next) else panic("the next hop has a route of its own")
   }
 
   path
+}
+
+// If any allowed path leads to the destination, its first network has a route. If that path only
+// descends, the route is through a customer, whatever else is on offer and however short that is.
+pub proof fn no_path_is_overlooked(routes: Routes, path: [Size]) {
+  require path.last() == routes.destination and every network in path { network < routes.size() }
+  require climbs_crosses_descends(routes.graph.links, path)
+  claim routes.from(path[0]) is some(route)
+    and if only_descends(routes.graph.links, path, from: 0) { route.via == :customer }
+
+  if path.size > 1 { no_path_is_overlooked(routes, path[1..]) }
 }
