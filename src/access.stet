@@ -1,11 +1,16 @@
 // Who is calling, and which rows they may reach. A statement takes each table from one of these
 // functions, and the library adds the owner's condition, so a handler can't forget it.
 
+import error
 import keys
 import sql { Row }
 import server/auth
-import server/http { Staff }
+import server/db { Tx }
+import server/http { SignedIn, Staff }
+import server/owned
+import server/row_ids
 import server/tables
+import server/verbs
 
 // ## Callers
 
@@ -30,6 +35,30 @@ pub fn sign_in(request: http.SignInRequest, admin_token: keys.Key) -> auth.SignI
   })
 }
 
+pub check Researcher { account: auth.Owner }
+
+pub Researcher is verbs.Caller<Text> {
+  checks = ["researcher"]
+  fn admit(take by: SignedIn<Text>, _given: (), edit _tx: verbs.NoDatabase) -> Researcher {
+    if by.role != Int(Role.researcher) { fail error.forbidden() }
+    Researcher { account: by.owner() }
+  }
+}
+
+// The researcher who made the study in the path. Any other gets 404, as if it didn't exist.
+pub check Author { tenant: owned.TenantOf<StudyTenant> }
+
+pub data InStudy { study: Int }
+
+pub Author is verbs.Caller<Text> {
+  checks = ["researcher", "author"]
+  fn admit(take by: SignedIn<Text>, given: InStudy, edit tx: Tx) -> Author {
+    if by.role != Int(Role.researcher) { fail error.forbidden() }
+    (tenant, _) = Studies.admit_in(edit tx, by.owner(), "{given.study}")
+    Author { tenant }
+  }
+}
+
 // ## Tables
 
 pub type Researchers {}
@@ -42,3 +71,37 @@ Researchers is tables.OfMember {
 pub fn researchers(admin: Staff<Text>) -> sql.Writable<Researchers, sql.Everyone> {
   Researchers.whole().for_staff(admin)
 }
+
+// A study owns the rows of all the tables below.
+pub type StudyTenant {}
+pub StudyTenant is auth.TenantKind { name = "study" }
+
+pub type Studies {}
+
+Studies is tables.OfTenant {
+  Tenant = StudyTenant
+  name = "study"
+  tenant_column = "id"
+}
+
+Studies is tables.Admits { member_column = "researcher_id" }
+
+pub Studies is row_ids.Table {
+  Key = Int
+  fn column() -> row_ids.Column { Studies.whole().ids_in("id") }
+}
+
+pub fn studies(researcher: Researcher) -> sql.Rows<Studies> {
+  Studies.readable_in(Studies.tenants_of(researcher.account))
+}
+
+// This locks the researcher, so a count of their studies stays true until the commit.
+pub fn add_study(edit tx: Tx, researcher: Researcher, name: Str, country: Str) -> Author {
+  tx.lock(researcher.account)
+  id = researcher.account.id.to_int() else panic("a researcher's id is their row's")
+  Author {
+    tenant: Studies.add_tenant(edit tx, "researcher_id = {id}, name = {name}, country = {country}"),
+  }
+}
+
+pub fn Author.study(self) -> sql.Writable<Studies> { Studies.writable(@tenant) }

@@ -14,3 +14,8 @@ pub fn add_researcher(name: Str) -> TestClient {
   added = admin().post("/researchers", json.object().text("name", name).finish())
   with_token(name, added.text_at("token"))
 }
+
+// Returns the new study's path.
+pub fn add_study(researcher: TestClient, name: Str = "Chile") -> Text {
+  "/studies/{researcher.post("/studies", json.object().text("name", name).finish()).int_at("id")}"
+}

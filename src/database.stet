@@ -20,5 +20,16 @@ pub Migrations is db.Schema {
           token_hash bytea not null unique)
         """,
     ),
+    db.step(
+      "create_study",
+      """
+        create table study (
+          id bigserial primary key,
+          researcher_id bigint not null references researcher,
+          name text not null,
+          country text not null);
+        create index study_by_researcher on study (researcher_id, id)
+        """,
+    ),
   ]
 }

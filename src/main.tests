@@ -1,9 +1,10 @@
 // These tests run the real server beside an empty database, on a simulated network and clock.
 import keys { FakeKeys }
+import tasks
 import server/db { Schema }
 import server/scenarios { anonymous }
 import server/test_db
-import ./clients { add_researcher, admin, admin_token, with_token }
+import ./clients { add_researcher, add_study, admin, admin_token, with_token }
 
 with scenarios
 
@@ -22,5 +23,47 @@ test "only the admin adds researchers" {
     expect anonymous().post("/researchers", bo).status() == 401
     expect with_token("eve", "a guess").post("/researchers", bo).status() == 401
     expect admin().post("/researchers", bo).status() == 201
+  })
+}
+
+test "a new token ends the last one" {
+  with_server(() => {
+    ann = add_researcher("ann")
+    expect ann.post("/researchers/1/token", "").status() == 403
+    token = admin().post("/researchers/1/token", "").text_at("token")
+    expect ann.get("/studies").status() == 401
+    expect with_token("ann", token).get("/studies").status() == 200
+  })
+}
+
+// ## Studies
+
+test "a study is about Chile unless it names another country" {
+  with_server(() => {
+    ann = add_researcher("ann")
+    expect ann.get(add_study(ann)).text_at("country") == "CL"
+    expect ann.post("/studies", `{"name":"Peru","country":"PE"}`).text_at("country") == "PE"
+    expect ann.post("/studies", `{"name":"Peru","country":"pe"}`).status() == 400
+    expect ann.get("/studies").int_at("items.size") == 2
+  })
+}
+
+test "only its author sees or deletes a study" {
+  with_server(() => {
+    (ann, bo) = (add_researcher("ann"), add_researcher("bo"))
+    study = add_study(ann)
+    expect bo.get("/studies").int_at("items.size") == 0
+    expect bo.get(study).status() == 404 and bo.delete(study).status() == 404
+    expect admin().get(study).status() == 403 and admin().get("/studies").status() == 403
+    expect ann.delete(study).status() == 204 and ann.get(study).status() == 404
+  })
+}
+
+test "requests that race can't pass the quota of studies" {
+  with_server(() => {
+    ann = add_researcher("ann")
+    for _ in 0..99 { _ = add_study(ann) }
+    statuses = tasks.map_index(3, _ => ann.post("/studies", `{"name":"One more"}`).status())
+    expect statuses.sorted() == [201, 409, 409]
   })
 }

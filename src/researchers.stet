@@ -6,13 +6,14 @@ import server/http { Staff }
 import server/row
 import server/verbs { Verbs }
 import ./access
+import ./terms { Name }
 
 // A token is never stored, so a retry can't be sent the same one. It gets a new one.
 pub fn add_routes(edit router: http.Router<Text>) {
   router.change("POST /researchers", add_researcher, key: :ignored)
+  router.change("POST /researchers/:id/token", replace_token, key: :ignored)
 }
 
-type Name = Text where 1 <= it.char_count() <= 200
 data NewResearcher is Json { name: Name }
 
 fn add_researcher(admin: Staff<Text>, edit tx: Tx, new: NewResearcher) -> http.Response {
@@ -22,4 +23,11 @@ fn add_researcher(admin: Staff<Text>, edit tx: Tx, new: NewResearcher) -> http.R
     returning id
     """))
   http.json(201, json.object().int("id", id).finish()).with_token("token", token)
+}
+
+// The researcher's last token stops working.
+fn replace_token(admin: Staff<Text>, edit tx: Tx, id: Int) -> http.Response {
+  token = auth.new_token()
+  tx.must_change("update {access.researchers(admin)} set token_hash = {token.hash} where id = {id}")
+  http.json_with_token(201, "token", token)
 }
