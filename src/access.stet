@@ -105,3 +105,13 @@ pub fn add_study(edit tx: Tx, researcher: Researcher, name: Str, country: Str) -
 }
 
 pub fn Author.study(self) -> sql.Writable<Studies> { Studies.writable(@tenant) }
+
+pub type Networks {}
+
+Networks is tables.OfTenant {
+  Tenant = StudyTenant
+  name = "network"
+  tenant_column = "study_id"
+}
+
+pub fn Author.networks(self) -> sql.Writable<Networks> { Networks.writable(@tenant) }

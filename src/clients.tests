@@ -1,6 +1,6 @@
 // What the scenes share: the clients that call the server, and the requests that set things up.
 import json
-import server/scenarios { TestClient, as_user }
+import server/scenarios { Reply, TestClient, as_user }
 
 pub const admin_token: Str = "the admin's token for tests"
 
@@ -18,4 +18,14 @@ pub fn add_researcher(name: Str) -> TestClient {
 // Returns the new study's path.
 pub fn add_study(researcher: TestClient, name: Str = "Chile") -> Text {
   "/studies/{researcher.post("/studies", json.object().text("name", name).finish()).int_at("id")}"
+}
+
+// Each network is written as in "1 CL".
+pub fn put_networks(researcher: TestClient, study: Str, networks: [Str]) -> Reply {
+  items = networks.map(network => {
+    [asn, country] = network.words().list() else panic("that isn't a network")
+    "\{\"asn\":{asn},\"name\":\"AS{asn}\",\"country\":\"{country}\"}"
+  })
+
+  researcher.post("{study}/networks", "\{\"networks\":[{items.join(",")}]}")
 }

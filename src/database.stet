@@ -31,5 +31,16 @@ pub Migrations is db.Schema {
         create index study_by_researcher on study (researcher_id, id)
         """,
     ),
+    db.step(
+      "create_network",
+      """
+        create table network (
+          study_id bigint not null references study on delete cascade,
+          asn bigint not null check (asn between 1 and 4294967295),
+          name text not null,
+          country text not null,
+          primary key (study_id, asn))
+        """,
+    ),
   ]
 }

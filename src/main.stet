@@ -10,12 +10,14 @@ import server/db { Db }
 import server/http
 import ./access { Role }
 import ./database
+import ./networks
 import ./researchers
 import ./studies
 
 fn add_routes(edit router: http.Router<Text>) {
   researchers.add_routes(edit router)
   studies.add_routes(edit router)
+  networks.add_routes(edit router)
   router.health("/healthz", () => true)
 }
 

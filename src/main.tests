@@ -4,7 +4,7 @@ import tasks
 import server/db { Schema }
 import server/scenarios { anonymous }
 import server/test_db
-import ./clients { add_researcher, add_study, admin, admin_token, with_token }
+import ./clients { add_researcher, add_study, admin, admin_token, put_networks, with_token }
 
 with scenarios
 
@@ -65,5 +65,33 @@ test "requests that race can't pass the quota of studies" {
     for _ in 0..99 { _ = add_study(ann) }
     statuses = tasks.map_index(3, _ => ann.post("/studies", `{"name":"One more"}`).status())
     expect statuses.sorted() == [201, 409, 409]
+  })
+}
+
+// ## Networks
+
+test "networks are added, corrected, listed and deleted" {
+  with_server(() => {
+    ann = add_researcher("ann")
+    study = add_study(ann)
+    expect put_networks(ann, study, ["4294967295 CL", "2 CL", "1 CL"]).status() == 204
+    expect put_networks(ann, study, ["2 US"]).status() == 204
+    expect ann.delete("{study}/networks/1").status() == 204
+    expect ann.delete("{study}/networks/1").status() == 404
+    expect ann.get("{study}/networks").int_at("items.size") == 2
+    expect ann.get("{study}/networks?country=US").json_at("items")
+      == `[{"asn":2,"name":"AS2","country":"US"}]`
+  })
+}
+
+test "one bad network refuses the whole batch" {
+  with_server(() => {
+    ann = add_researcher("ann")
+    study = add_study(ann)
+    for bad in ["0 CL", "4294967296 CL", "2 cl", "2 CHL", "1 US"] {
+      expect put_networks(ann, study, ["1 CL", bad]).status() == 400
+    }
+
+    expect ann.get("{study}/networks").int_at("items.size") == 0
   })
 }

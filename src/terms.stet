@@ -1,4 +1,5 @@
 // The values that requests and tables have in common.
+import server/http
 
 pub type Name = Text where 1 <= it.char_count() <= 200
 
@@ -6,3 +7,9 @@ pub type Name = Text where 1 <= it.char_count() <= 200
 // foreign.
 pub type Country = Text
   where it.size == 2 and it.bytes.all(letter => letter is 'A'..='Z'), "must be two capital letters"
+
+// A network's autonomous system number. 0 is reserved.
+pub type Asn = Int where 1 <= it <= 4_294_967_295
+
+// For routes that take a list of rows. A body this large holds about 25,000 relationships.
+pub const batch_limits = http.Options { max_body: 1 << 20, cpu: 2s }

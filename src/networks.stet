@@ -1,0 +1,60 @@
+// The networks in a study.
+import error
+import json { Json }
+import sql { Row }
+import server/db { Page, Tx }
+import server/http
+import server/owned
+import server/row
+import server/verbs { Verbs }
+import ./access { Author }
+import ./terms { Asn, Country, Name }
+
+const max_networks = 100_000  // in each study. The whole internet has about 80,000.
+
+pub fn add_routes(edit router: http.Router<Text>) {
+  router.with(terms.batch_limits, group => {
+    group.change("POST /studies/:study/networks", put_networks)
+  })
+
+  router.query("GET /studies/:study/networks", list_networks)
+  router.change("DELETE /studies/:study/networks/:asn", delete_network)
+}
+
+data Network is Json, Row { asn: Asn, name: Name, country: Country }
+data Batch is Json { networks: List<Network> }
+
+// Adds the networks, and updates those that are there already.
+fn put_networks(author: Author, edit tx: Tx, batch: Batch) {
+  var seen = Set<Int>()
+  for network in batch.networks {
+    if seen.has(network.asn) { fail error.bad_request("AS{network.asn} is listed twice") }
+    seen.add(network.asn)
+  }
+
+  _ = tx.insert_all(
+    author.networks(),
+    batch.networks,
+    on_conflict: "(asn) do update set name = excluded.name, country = excluded.country",
+  )
+  if row.required(tx.one<Int>("select count(*) from {author.networks()}")) > max_networks {
+    fail error.conflict("a study can have at most {max_networks} networks", code: "over_quota")
+  }
+}
+
+data Filter is http.Query { country: Country? = none }
+
+fn list_networks(
+  author: Author,
+  edit tx: Tx,
+  filter: Filter,
+  paging: owned.Wanted<1000>,
+) -> Page<Network> {
+  var rows = author.networks()
+  if filter.country is some(country) { rows = rows.where("country = {country}") }
+  tx.page<Network>(rows, "asn", paging.page())
+}
+
+fn delete_network(author: Author, edit tx: Tx, asn: Asn) {
+  tx.must_change("delete from {author.networks()} where asn = {asn}")
+}
