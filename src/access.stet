@@ -115,3 +115,13 @@ Networks is tables.OfTenant {
 }
 
 pub fn Author.networks(self) -> sql.Writable<Networks> { Networks.writable(@tenant) }
+
+pub type Relationships {}
+
+Relationships is tables.OfTenant {
+  Tenant = StudyTenant
+  name = "relationship"
+  tenant_column = "study_id"
+}
+
+pub fn Author.relationships(self) -> sql.Writable<Relationships> { Relationships.writable(@tenant) }

@@ -29,3 +29,31 @@ pub fn put_networks(researcher: TestClient, study: Str, networks: [Str]) -> Repl
 
   researcher.post("{study}/networks", "\{\"networks\":[{items.join(",")}]}")
 }
+
+// Each relationship is written as in "1 provider_of 2".
+pub fn put_relationships(researcher: TestClient, study: Str, relationships: [Str]) -> Reply {
+  items = relationships.map(relationship => {
+    [a, kind, b] = relationship.words().list() else panic("that isn't a relationship")
+    "\{\"a\":{a},\"kind\":\"{kind}\",\"b\":{b}}"
+  })
+
+  researcher.post("{study}/relationships", "\{\"relationships\":[{items.join(",")}]}")
+}
+
+// Two Chilean providers, each with a customer, whose own providers only meet abroad. AS5 is alone.
+//
+//     10 (US) --- 20 (BR)
+//      |           |
+//      1           2        5
+//      |           |
+//      3           4
+pub fn add_chile(researcher: TestClient, name: Str = "Chile") -> Text {
+  study = add_study(researcher, name)
+  networks = ["1 CL", "2 CL", "3 CL", "4 CL", "5 CL", "10 US", "20 BR"]
+  relationships = [
+    "10 peer_of 20", "10 provider_of 1", "20 provider_of 2", "1 provider_of 3", "2 provider_of 4",
+  ]
+  expect put_networks(researcher, study, networks).status() == 204
+  expect put_relationships(researcher, study, relationships).status() == 204
+  study
+}

@@ -42,5 +42,21 @@ pub Migrations is db.Schema {
           primary key (study_id, asn))
         """,
     ),
+    db.step(
+      "create_relationship",
+      """
+        create table relationship (
+          study_id bigint not null,
+          a bigint not null,
+          kind text not null check (kind in ('provider_of', 'peer_of')),
+          b bigint not null,
+          primary key (study_id, a, b),
+          foreign key (study_id, a) references network on delete cascade,
+          foreign key (study_id, b) references network on delete cascade,
+          constraint not_with_itself check (a <> b));
+        create unique index one_for_each_pair on relationship (study_id, least(a, b), greatest(a, b));
+        create index relationship_by_b on relationship (study_id, b, kind)
+        """,
+    ),
   ]
 }

@@ -1,9 +1,13 @@
 // Who buys from whom, and who peers with whom, among networks that are numbered from 0.
+import json { Json }
+import sql { Row }
 
 // What a neighbor is to a network. A route through an earlier case is preferred.
 pub type Via = customer | peer | provider
 
 pub type Kind = provider_of | peer_of
+pub Kind is Json
+pub Kind is Row
 
 // Reads as a sentence: a is a provider of b, or a is a peer of b.
 pub data Link { a: Size, kind: Kind, b: Size }

@@ -11,6 +11,7 @@ import server/http
 import ./access { Role }
 import ./database
 import ./networks
+import ./relationships
 import ./researchers
 import ./studies
 
@@ -18,6 +19,7 @@ fn add_routes(edit router: http.Router<Text>) {
   researchers.add_routes(edit router)
   studies.add_routes(edit router)
   networks.add_routes(edit router)
+  relationships.add_routes(edit router)
   router.health("/healthz", () => true)
 }
 

@@ -4,7 +4,10 @@ import tasks
 import server/db { Schema }
 import server/scenarios { anonymous }
 import server/test_db
-import ./clients { add_researcher, add_study, admin, admin_token, put_networks, with_token }
+import ./clients {
+  add_chile, add_researcher, add_study, admin, admin_token, put_networks, put_relationships,
+  with_token,
+}
 
 with scenarios
 
@@ -93,5 +96,55 @@ test "one bad network refuses the whole batch" {
     }
 
     expect ann.get("{study}/networks").int_at("items.size") == 0
+  })
+}
+
+// ## Relationships
+
+test "a pair's new relationship replaces its old one, either way around" {
+  with_server(() => {
+    ann = add_researcher("ann")
+    study = add_chile(ann)
+    expect put_relationships(ann, study, ["3 peer_of 1"]).status() == 204
+    expect ann.get("{study}/relationships?asn=3").json_at("items")
+      == `[{"a":3,"kind":"peer_of","b":1}]`
+    expect ann.delete("{study}/relationships/1/3").status() == 204
+    expect ann.delete("{study}/relationships/1/3").status() == 404
+  })
+}
+
+test "one bad relationship refuses the whole batch" {
+  with_server(() => {
+    ann = add_researcher("ann")
+    study = add_chile(ann)
+    for bad in ["5 peer_of 5", "2 provider_of 1", "1 sibling_of 5"] {
+      expect put_relationships(ann, study, ["1 peer_of 2", bad]).status() == 400
+    }
+
+    unknown = put_relationships(ann, study, ["1 peer_of 2", "1 peer_of 99"])
+    expect unknown.status() == 422 and unknown.text_at("error") == "AS99 isn't in this study"
+    expect ann.get("{study}/relationships").int_at("items.size") == 5
+  })
+}
+
+test "requests that race leave a pair with one relationship" {
+  with_server(() => {
+    ann = add_researcher("ann")
+    study = add_chile(ann)
+    rivals = ["5 provider_of 1", "1 provider_of 5", "5 peer_of 1"]
+    expect tasks.map_index(3, i => put_relationships(ann, study, [rivals[i]]).status())
+      == [204, 204, 204]
+    expect ann.get("{study}/relationships?asn=5").int_at("items.size") == 1
+  })
+}
+
+test "a network's relationships are deleted with it, and only in its own study" {
+  with_server(() => {
+    ann = add_researcher("ann")
+    (study, other) = (add_chile(ann), add_chile(ann))
+    expect ann.delete("{study}/networks/1").status() == 204
+    expect ann.get("{study}/relationships").int_at("items.size") == 3
+    expect ann.delete(study).status() == 204
+    expect ann.get("{other}/relationships").int_at("items.size") == 5
   })
 }

@@ -55,6 +55,19 @@ fn list_networks(
   tx.page<Network>(rows, "asn", paging.page())
 }
 
+// Its relationships go with it.
 fn delete_network(author: Author, edit tx: Tx, asn: Asn) {
   tx.must_change("delete from {author.networks()} where asn = {asn}")
+}
+
+// Refuses a request that names a network which the study doesn't have.
+pub fn check_entered(author: Author, edit tx: Tx, asns: [Int]) {
+  entered = Set.of(tx.all<Int>("select asn from {author.networks()} where asn = any({asns})"))
+  for asn in asns {
+    if not entered.has(asn) { fail unknown(asn) }
+  }
+}
+
+fn unknown(asn: Int) -> error.Error {
+  error.new(422, "AS{asn} isn't in this study", code: "unknown_network")
 }
