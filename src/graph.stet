@@ -4,6 +4,7 @@ import sql { Row }
 
 // What a neighbor is to a network. A route through an earlier case is preferred.
 pub type Via = customer | peer | provider
+pub Via is Json
 
 pub type Kind = provider_of | peer_of
 pub Kind is Json

@@ -11,6 +11,7 @@ import server/http
 import ./access { Role }
 import ./database
 import ./networks
+import ./predictions
 import ./relationships
 import ./researchers
 import ./studies
@@ -20,6 +21,7 @@ fn add_routes(edit router: http.Router<Text>) {
   studies.add_routes(edit router)
   networks.add_routes(edit router)
   relationships.add_routes(edit router)
+  predictions.add_routes(edit router)
   router.health("/healthz", () => true)
 }
 

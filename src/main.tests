@@ -148,3 +148,44 @@ test "a network's relationships are deleted with it, and only in its own study" 
     expect ann.get("{other}/relationships").int_at("items.size") == 5
   })
 }
+
+// ## Routes
+
+test "a route names its path and the countries that it passes through" {
+  with_server(() => {
+    ann = add_researcher("ann")
+    study = add_chile(ann)
+    expect ann.get("{study}/routes/3/4").body
+      == `{"from":3,"to":4,"via":"provider","path":[3,1,10,20,2,4],"abroad":["US","BR"]}`
+    expect ann.get("{study}/routes/10/3").body
+      == `{"from":10,"to":3,"via":"customer","path":[10,1,3],"abroad":[]}`
+    expect ann.get("{study}/routes/3/5").body
+      == `{"from":3,"to":5,"via":null,"path":null,"abroad":[]}`
+    expect ann.get("{study}/routes/3/3").body
+      == `{"from":3,"to":3,"via":null,"path":[3],"abroad":[]}`
+    expect ann.get("{study}/routes/3/99").status() == 404
+    expect ann.get("{study}/routes/99").status() == 404
+  })
+}
+
+test "a network's routes to every other come in pages" {
+  with_server(() => {
+    ann = add_researcher("ann")
+    study = add_chile(ann)
+    first = ann.get("{study}/routes/3?limit=4")
+    rest = ann.get("{study}/routes/3?after={first.text_at("next")}")
+    expect first.int_at("items.size") == 4 and first.json_at("items.0.path") == "[3,1]"
+    expect rest.int_at("items.size") == 2 and rest.json_at("items.1.path") == "[3,1,10,20]"
+  })
+}
+
+test "a route follows a change at once, and prefers a customer to a direct peer" {
+  with_server(() => {
+    ann = add_researcher("ann")
+    study = add_chile(ann)
+    _ = put_relationships(ann, study, ["1 peer_of 4"])
+    expect ann.get("{study}/routes/1/4").json_at("path") == "[1,4]"
+    _ = put_relationships(ann, study, ["3 provider_of 2"])
+    expect ann.get("{study}/routes/1/4").json_at("path") == "[1,3,2,4]"
+  })
+}

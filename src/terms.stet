@@ -13,3 +13,6 @@ pub type Asn = Int where 1 <= it <= 4_294_967_295
 
 // For routes that take a list of rows. A body this large holds about 25,000 relationships.
 pub const batch_limits = http.Options { max_body: 1 << 20, cpu: 2s }
+
+// For routes that load a study's graph and work out its paths.
+pub const analysis_limits = http.Options { time_limit: 60s, cpu: 2s, memory: 512 << 20 }

@@ -1,0 +1,67 @@
+// A study's networks in memory: the graph that routing works on, and who each of its numbers is.
+import json { Json }
+import sql { Row }
+import ./graph { Graph, Link, Via }
+import ./relationships { Relationship }
+import ./routing { Routes }
+import ./terms { Asn, Country }
+
+pub data Network { asn: Asn, country: Country }
+pub Network is Row
+
+// Networks are numbered in the order of their AS numbers, which is how routing breaks a tie.
+pub type Topology {
+  pub readonly home: Country,
+  pub readonly networks: List<Network>,
+  pub readonly graph: Graph,
+  numbers: Map<Int, Size>,
+}
+
+// Leaves out each relationship that doesn't have both of its ends among `networks`.
+pub fn Topology.new(
+  home: Country,
+  take networks: List<Network>,
+  relationships: [Relationship],
+) -> Topology {
+  networks.sort_by(network => network.asn)
+  var numbers = Map<Int, Size>(), graph = Graph(networks.size)
+  for number, network in networks { numbers[network.asn] = number }
+
+  for relationship in relationships {
+    if numbers.get(relationship.a) is some(a) and numbers.get(relationship.b) is some(b) {
+      graph.add(Link { a, kind: relationship.kind, b })
+    }
+  }
+
+  Topology { home, networks, graph, numbers }
+}
+
+pub fn Topology.number_of(self, asn: Int) -> Size? { @numbers.get(asn) }
+
+// `via` and `path` are null if there's no route. `abroad` lists the foreign countries between the
+// two ends, in the order that the path first enters them.
+pub data Prediction { from: Asn, to: Asn, via: Via?, path: List<Asn>?, abroad: List<Country> }
+pub Prediction is Json { writes_null = true }
+
+pub fn Topology.predict(self, from: Size, to: Size) -> Prediction {
+  @describe(routing.routes_to(@graph, to), from)
+}
+
+pub fn Topology.describe(self, routes: Routes, from: Size) -> Prediction {
+  path = routes.path(from)
+  var abroad = List<Country>()
+  if path is some(numbers) {
+    for at in 1..numbers.size - 1 {
+      country = @networks[numbers[at]].country
+      if country != @home { abroad.push_unique(country) }
+    }
+  }
+
+  Prediction {
+    from: @networks[from].asn,
+    to: @networks[routes.destination].asn,
+    via: if from == routes.destination { none } else { routes.from(from)?.via },
+    path: path?.map(number => @networks[number].asn),
+    abroad,
+  }
+}
