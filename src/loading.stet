@@ -36,3 +36,11 @@ pub fn load_above(author: Author, edit tx: Tx, asns: [Int]) -> Topology {
   home = row.required(tx.one<Country>("select country from {author.study()}"))
   Topology(home, networks, relationships)
 }
+
+// Returns the networks that are in the study's own country.
+pub fn domestic(author: Author, edit tx: Tx) -> List<Int> {
+  tx.all<Int>("""
+    select asn from {author.networks()}
+    where network.country = (select study.country from {author.study()})
+    """)
+}

@@ -10,6 +10,7 @@ import server/db { Db }
 import server/http
 import ./access { Role }
 import ./database
+import ./detours
 import ./networks
 import ./predictions
 import ./relationships
@@ -22,6 +23,7 @@ fn add_routes(edit router: http.Router<Text>) {
   networks.add_routes(edit router)
   relationships.add_routes(edit router)
   predictions.add_routes(edit router)
+  detours.add_routes(edit router)
   router.health("/healthz", () => true)
 }
 

@@ -189,3 +189,48 @@ test "a route follows a change at once, and prefers a customer to a direct peer"
     expect ann.get("{study}/routes/1/4").json_at("path") == "[1,3,2,4]"
   })
 }
+
+// ## Detours
+
+test "the domestic pairs that detour abroad are counted and listed" {
+  with_server(() => {
+    ann = add_researcher("ann")
+    detours = ann.get("{add_chile(ann)}/detours")
+    expect detours.json_at("totals") == `{"at_home":4,"abroad":8,"unreachable":8}`
+    expect detours.int_at("items.size") == 8 and not detours.contains("next")
+    expect detours.json_at("items.0")
+      == `{"from":2,"to":1,"path":[2,20,10,1],"abroad":["BR","US"],"reason":"no_domestic_path"}`
+  })
+}
+
+test "traffic leaves through a foreign customer, though there's a peer at home" {
+  with_server(() => {
+    ann = add_researcher("ann")
+    study = add_study(ann)
+    _ = put_networks(ann, study, ["1 CL", "2 CL", "9 AR"])
+    _ = put_relationships(ann, study, ["1 peer_of 2", "1 provider_of 9", "9 provider_of 2"])
+    expect ann.get("{study}/detours").json_at("items")
+      == `[{"from":1,"to":2,"path":[1,9,2],"abroad":["AR"],"reason":"domestic_path_not_preferred"}]`
+  })
+}
+
+test "detours come in pages" {
+  with_server(() => {
+    ann = add_researcher("ann")
+    study = add_chile(ann)
+    first = ann.get("{study}/detours?limit=3")
+    rest = ann.get("{study}/detours?limit=5&after={first.text_at("next")}")
+    expect first.int_at("items.size") == 3 and rest.int_at("items.size") == 5
+    expect rest.json_at("items.0") == ann.get("{study}/detours").json_at("items.3")
+    expect rest.json_at("totals") == first.json_at("totals") and not rest.contains("next")
+    expect ann.get("{study}/detours?after=soon").status() == 400
+  })
+}
+
+test "an empty study has no detours" {
+  with_server(() => {
+    ann = add_researcher("ann")
+    expect ann.get("{add_study(ann)}/detours").body
+      == `{"totals":{"at_home":0,"abroad":0,"unreachable":0},"items":[]}`
+  })
+}

@@ -253,6 +253,7 @@ pub fn Routes.path(self, source: Size) -> List<Size>? {
   var route = try @from(source), path: List<Size> = [source]
   spec hops = route.hops
   while route.hops > 0 {
+    decreases route.hops
     invariant path.size + route.hops == hops + 1 and path.size > 0 and path[0] == source
     invariant every i, network in path {
       network < @size()
@@ -269,6 +270,57 @@ pub fn Routes.path(self, source: Size) -> List<Size>? {
   }
 
   path
+}
+
+// Says for each network whether its path includes a marked one, without following every path.
+pub fn Routes.pass_through(self, is_marked: [Bool]) -> List<Bool> {
+  require is_marked.size == @size()
+  claim result.size == @size()
+  claim every source in 0..@size() {
+    if @path(source) is some(path) { result[source] == path.any(network => is_marked[network]) }
+  } by {
+    if @path(source) is some(path) { meets_along(@search.best, is_marked, path) }
+  }
+
+  var passes = List.filled(@size(), false)
+  for hops, level in @search.levels {
+    invariant passes.size == @size() and is_known_below(@search.best, is_marked, passes, hops)
+
+    for at, network in level {
+      invariant passes.size == @size() and is_known_below(@search.best, is_marked, passes, hops)
+      invariant every done in level[..at] {
+        passes[done] == meets(@search.best, is_marked, done, hops)
+      }
+
+      route = @from(network) else panic("a network is only listed once it has a route")
+      passes[network] = is_marked[network] or (hops > 0 and passes[route.next])
+    }
+  }
+
+  passes
+}
+
+// Whether traffic from `network` meets a marked one within `hops` hops.
+spec fn meets(best: [Route?], is_marked: [Bool], network: Size, hops: Int) -> Bool {
+  is_marked.get(network) == true
+    or (hops > 0
+      and best.get(network) is some(some(route))
+      and meets(best, is_marked, route.next, hops - 1))
+}
+
+spec fn is_known_below(best: [Route?], is_marked: [Bool], passes: [Bool], hops: Int) -> Bool {
+  every network, found in best {
+    if found is some(route) and route.hops < hops {
+      passes.get(network) == meets(best, is_marked, network, route.hops)
+    }
+  }
+}
+
+proof fn meets_along(best: [Route?], is_marked: [Bool], path: [Size]) {
+  require path.size > 0 and is_marked.size == best.size and follows(best, path)
+  claim meets(best, is_marked, path[0], path.size - 1) == path.any(network => is_marked[network])
+
+  if path.size > 1 { meets_along(best, is_marked, path[1..]) }
 }
 
 // If any allowed path leads to the destination, its first network has a route. If that path only

@@ -38,6 +38,20 @@ pub fn Topology.new(
 
 pub fn Topology.number_of(self, asn: Int) -> Size? { @numbers.get(asn) }
 
+// Says for each network whether it's in another country.
+pub fn Topology.foreign_flags(self) -> List<Bool> {
+  @networks.map(network => network.country != @home)
+}
+
+pub fn Topology.domestic(self) -> List<Size> {
+  var found = List<Size>()
+  for number, network in @networks {
+    if network.country == @home { found.push(number) }
+  }
+
+  found
+}
+
 // `via` and `path` are null if there's no route. `abroad` lists the foreign countries between the
 // two ends, in the order that the path first enters them.
 pub data Prediction { from: Asn, to: Asn, via: Via?, path: List<Asn>?, abroad: List<Country> }

@@ -1,0 +1,139 @@
+// Goes through all the domestic pairs. A pair has a direction, since the way back may be another.
+import json { Json }
+import ./graph { Graph }
+import ./routing { Routes }
+import ./terms { Asn, Country }
+import ./topology { Topology }
+
+// What becomes of the traffic from one network to another.
+pub type Fate = at_home | abroad | unreachable
+
+// Returns the fate of each network's traffic to the destination of `routes`.
+fn fates(routes: Routes, is_foreign: [Bool]) -> List<Fate> {
+  require is_foreign.size == routes.size()
+  claim result.size == routes.size()
+  claim every source, fate in result {
+    fate == match routes.path(source) {
+      none => Fate.unreachable
+      some(path) => if path.any(network => is_foreign[network]) { :abroad } else { :at_home }
+    }
+  }
+
+  leaves = routes.pass_through(is_foreign)
+  List.filled_by(routes.size(), source => {
+    if routes.from(source) is none {
+      Fate.unreachable
+    } else if leaves[source] {
+      :abroad
+    } else {
+      :at_home
+    }
+  })
+}
+
+// How many domestic pairs meet each fate.
+pub data Totals { at_home: Int = 0, abroad: Int = 0, unreachable: Int = 0 }
+pub Totals is Json
+
+fn Totals.count(edit self, fate: Fate) {
+  match fate {
+    :at_home => @at_home += 1
+    :abroad => @abroad += 1
+    :unreachable => @unreachable += 1
+  }
+}
+
+// Pairs are listed by their destination and then their source, which is the order they're found in.
+pub data Pair { to: Asn, from: Asn }
+pub Pair is Ordered
+
+// One page of a list of pairs: the first `limit` that come after `after`.
+pub data Window { after: Pair?, limit: Int }
+
+type Pager { window: Window, room: Int, last: Pair? = none, has_more: Bool = false }
+
+fn Pager.new(window: Window) -> Pager { Pager { window, room: window.limit } }
+
+// Is given each pair of the list in turn, and says whether it's on the page.
+fn Pager.admits(edit self, pair: Pair) -> Bool {
+  if @window.after is some(after) and pair <= after { return false }
+  if @room == 0 {
+    @has_more = true
+    return false
+  }
+
+  @room -= 1
+  @last = pair
+  true
+}
+
+// Returns the `after` for the next page, if there is one.
+fn Pager.next(self) -> Text? {
+  last = try @last
+  if @has_more { "{last.from}-{last.to}" } else { none }
+}
+
+pub fn parse_after(text: Str) -> Pair? {
+  (from, to) = text.cut('-')
+  Pair { from: try Asn.of(try from.to_int()), to: try Asn.of(try (try to).to_int()) }
+}
+
+fn pair_of(study: Topology, from: Size, to: Size) -> Pair {
+  Pair { from: study.networks[from].asn, to: study.networks[to].asn }
+}
+
+// ## Detours
+
+// Why the traffic leaves. Either no allowed path stays at home, or one does, but some network on it
+// prefers another route.
+pub type Reason = no_domestic_path | domestic_path_not_preferred
+
+pub data Detour { from: Asn, to: Asn, path: List<Asn>, abroad: List<Country>, reason: Reason }
+pub data Detours { totals: Totals, items: List<Detour>, next: Text? }
+pub Detours is Json
+
+pub fn detours(study: Topology, window: Window) -> Detours {
+  (domestic, is_foreign) = (study.domestic(), study.foreign_flags())
+  domestic_graph = without_foreign_links(study.graph, is_foreign)
+  var totals = Totals {}, pager = Pager(window), items = List<Detour>()
+  for to in domestic {
+    routes = routing.routes_to(study.graph, to)
+    found = fates(routes, is_foreign)
+    var listed = List<Size>()
+    for from in domestic {
+      if from == to { continue }
+      totals.count(found[from])
+      if found[from] == :abroad and pager.admits(pair_of(study, from, to)) { listed.push(from) }
+    }
+
+    if listed.is_empty() { continue }
+    at_home = routing.routes_to(domestic_graph, to)
+    for from in listed { items.push(explain(study, routes, at_home, from)) }
+  }
+
+  Detours { totals, items, next: pager.next() }
+}
+
+fn without_foreign_links(whole: Graph, is_foreign: [Bool]) -> Graph {
+  var kept = Graph(whole.size())
+  for link in whole.links {
+    if not is_foreign[link.a] and not is_foreign[link.b] { kept.add(link) }
+  }
+
+  kept
+}
+
+fn explain(study: Topology, routes: Routes, at_home: Routes, from: Size) -> Detour {
+  predicted = study.describe(routes, from)
+  Detour {
+    from: predicted.from,
+    to: predicted.to,
+    path: predicted.path else panic("a detour has a path"),
+    abroad: predicted.abroad,
+    reason: if at_home.from(from) is none {
+      :no_domestic_path
+    } else {
+      :domestic_path_not_preferred
+    },
+  }
+}
