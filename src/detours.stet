@@ -6,12 +6,13 @@ import server/owned
 import server/verbs { Verbs }
 import ./access { Author }
 import ./loading
-import ./surveys { Detours, Window }
-import ./terms
+import ./surveys { Detours, Preview, Window }
+import ./terms { Asn }
 
 pub fn add_routes(edit router: http.Router<Text>) {
   router.with(terms.analysis_limits, group => {
     group.read("GET /studies/:study/detours", list_detours)
+    group.read("GET /studies/:study/peering-preview/:a/:b", preview_peering)
   })
 }
 
@@ -28,4 +29,26 @@ fn list_detours(author: Author, request: http.Request, paging: Paging) -> Detour
   window = window_of(paging)
   study = db.snapshot(tx => loading.load_above(author, edit tx, loading.domestic(author, edit tx)))
   request.compute(() => surveys.detours(study, window))
+}
+
+fn preview_peering(
+  author: Author,
+  request: http.Request,
+  a: Asn,
+  b: Asn,
+  paging: Paging,
+) -> Preview {
+  window = window_of(paging)
+  if a == b { fail error.bad_request("AS{a} can't peer with itself") }
+
+  study = db.snapshot(tx => {
+    loading.load_above(author, edit tx, loading.domestic(author, edit tx) + [a, b])
+  })
+
+  (first, second) = (error.found(study.number_of(a)), error.found(study.number_of(b)))
+  if study.graph.step(first, second) is not none {
+    fail error.conflict("AS{a} and AS{b} already have a relationship", code: "already_related")
+  }
+
+  request.compute(() => surveys.preview(study, first, second, window))
 }

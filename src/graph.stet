@@ -70,6 +70,20 @@ pub fn Graph.add(edit self, link: Link) {
   }
 }
 
+// Returns what `to` is to `from`, if they have a link.
+pub fn Graph.step(self, from: Size, to: Size) -> Via? {
+  require to < @size()
+  claim if result is some(via) {
+    is_step(@links, from, via, to)
+  } else {
+    every via: Via { not is_step(@links, from, via, to) }
+  }
+
+  if @listeners(to, :customer).has(from) { return :customer }
+  if @listeners(to, :peer).has(from) { return :peer }
+  if @listeners(to, :provider).has(from) { :provider } else { none }
+}
+
 // Returns the networks that have `network` as a customer, a peer or a provider, as `via` says.
 pub fn Graph.listeners(self, network: Size, via: Via) -> [Size] {
   require network < @size()

@@ -234,3 +234,52 @@ test "an empty study has no detours" {
       == `{"totals":{"at_home":0,"abroad":0,"unreachable":0},"items":[]}`
   })
 }
+
+// ## Previews
+
+test "a preview counts the pairs that a peering would bring home, and saves nothing" {
+  with_server(() => {
+    ann = add_researcher("ann")
+    study = add_chile(ann)
+    preview = ann.get("{study}/peering-preview/1/2")
+    expect preview.int_at("brought_home") == 8 and preview.int_at("items.size") == 8
+    expect preview.json_at("items.0.before.path") == "[2,20,10,1]"
+    expect preview.json_at("items.0.after.path") == "[2,1]"
+    expect ann.get("{study}/detours").json_at("totals") == preview.json_at("before")
+
+    // Two customers don't carry their providers' traffic, so their peering helps only themselves.
+    expect ann.get("{study}/peering-preview/3/4").int_at("brought_home") == 2
+    expect ann.get("{study}/peering-preview/5/1").int_at("newly_connected") == 4
+
+    _ = put_relationships(ann, study, ["1 peer_of 2"])
+    expect ann.get("{study}/detours").json_at("totals") == preview.json_at("after")
+  })
+}
+
+test "a preview warns of a pair that the peering would send abroad" {
+  with_server(() => {
+    ann = add_researcher("ann")
+    study = add_study(ann)
+    _ = put_networks(ann, study, ["1 CL", "2 CL", "3 CL", "9 AR"])
+    _ = put_relationships(ann, study, ["3 provider_of 1", "3 provider_of 2", "9 provider_of 2"])
+    preview = ann.get("{study}/peering-preview/1/9")
+    expect preview.int_at("sent_abroad") == 1 and preview.int_at("brought_home") == 0
+    expect preview.json_at("items.0.after.path") == "[1,9,2]"
+  })
+}
+
+test "only a new agreement between two of the study's networks can be previewed" {
+  with_server(() => {
+    ann = add_researcher("ann")
+    study = add_chile(ann)
+    for (ends, status) in [
+      ("1/1", 400),
+      ("1/99", 404),
+      ("1/3", 409),
+      ("3/1", 409),
+      ("20/10", 409),
+    ] {
+      expect ann.get("{study}/peering-preview/{ends}").status() == status
+    }
+  })
+}

@@ -1,9 +1,9 @@
 // Goes through all the domestic pairs. A pair has a direction, since the way back may be another.
 import json { Json }
-import ./graph { Graph }
+import ./graph { Graph, Link }
 import ./routing { Routes }
 import ./terms { Asn, Country }
-import ./topology { Topology }
+import ./topology { Prediction, Topology }
 
 // What becomes of the traffic from one network to another.
 pub type Fate = at_home | abroad | unreachable
@@ -136,4 +136,66 @@ fn explain(study: Topology, routes: Routes, at_home: Routes, from: Size) -> Deto
       :domestic_path_not_preferred
     },
   }
+}
+
+// ## Previews
+
+// A peering can also do harm, if the new peer reaches a domestic network through a foreign
+// customer.
+pub type Effect = brought_home | sent_abroad | newly_connected
+
+table effect_of(before: Fate, after: Fate) -> Effect? {
+  :abroad      | :at_home            => :brought_home
+  :at_home     | :abroad             => :sent_abroad
+  :unreachable | :at_home or :abroad => :newly_connected
+  _            | _                   => none
+}
+
+pub data Change { effect: Effect, before: Prediction, after: Prediction }
+
+pub data Preview {
+  brought_home: Int = 0,
+  sent_abroad: Int = 0,
+  newly_connected: Int = 0,
+  before: Totals = Totals {},
+  after: Totals = Totals {},
+  items: List<Change> = [],
+  next: Text? = none,
+}
+
+pub Preview is Json
+
+// Says what would become of the domestic pairs if a and b, who have no relationship, were peers.
+pub fn preview(study: Topology, a: Size, b: Size, window: Window) -> Preview {
+  (domestic, is_foreign) = (study.domestic(), study.foreign_flags())
+  var agreed = copy study.graph, preview = Preview {}, pager = Pager(window)
+  agreed.add(Link { a, kind: :peer_of, b })
+  for to in domestic {
+    (routes_before, routes_after) =
+      (routing.routes_to(study.graph, to), routing.routes_to(agreed, to))
+    (before, after) = (fates(routes_before, is_foreign), fates(routes_after, is_foreign))
+    for from in domestic {
+      if from == to { continue }
+      preview.before.count(before[from])
+      preview.after.count(after[from])
+
+      effect = effect_of(before[from], after[from]) else continue
+      match effect {
+        :brought_home => preview.brought_home += 1
+        :sent_abroad => preview.sent_abroad += 1
+        :newly_connected => preview.newly_connected += 1
+      }
+
+      if pager.admits(pair_of(study, from, to)) {
+        preview.items.push(Change {
+          effect,
+          before: study.describe(routes_before, from),
+          after: study.describe(routes_after, from),
+        })
+      }
+    }
+  }
+
+  preview.next = pager.next()
+  preview
 }
