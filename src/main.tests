@@ -8,6 +8,8 @@ import ./clients {
   add_chile, add_researcher, add_study, admin, admin_token, put_networks, put_relationships,
   with_token,
 }
+import ./model { Deal }
+import ./worlds
 
 with scenarios
 
@@ -280,6 +282,22 @@ test "only a new agreement between two of the study's networks can be previewed"
       ("20/10", 409),
     ] {
       expect ann.get("{study}/peering-preview/{ends}").status() == status
+    }
+  })
+}
+
+test "routes, detours and previews agree with the model on made-up studies" {
+  set_time_limit(120s)
+  with_server(() => {
+    ann = add_researcher("ann")
+    for seed in 0..60 {
+      world = worlds.draw(u64(seed))
+      study = world.enter(ann)
+      world.expect_routes(ann, study, seed % model.size)
+      world.expect_detours(ann, study)
+      for b in 1..4 {
+        world.expect_preview(ann, study, Deal { a: 0, b, is_peering: true })
+      }
     }
   })
 }
