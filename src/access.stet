@@ -15,7 +15,7 @@ import server/verbs
 // ## Callers
 
 // In order of rank, since the library knows a role by its number.
-pub type Role = researcher | admin
+pub type Role = probe | researcher | admin
 
 data TokenOwner is Row { id: Int }
 
@@ -30,8 +30,12 @@ pub fn sign_in(request: http.SignInRequest, admin_token: keys.Key) -> auth.SignI
   }
 
   auth.by_hash(request.bearer(), hash => {
-    owner = Researchers.whole().find_by_token<TokenOwner>("token_hash", hash) else return :unknown
-    :found("{owner.id}", Int(Role.researcher))
+    if Researchers.whole().find_by_token<TokenOwner>("token_hash", hash) is some(researcher) {
+      return :found("{researcher.id}", Int(Role.researcher))
+    }
+
+    probe = Probes.whole().find_by_token<TokenOwner>("token_hash", hash) else return :unknown
+    :found("probe/{probe.id}", Int(Role.probe))
   })
 }
 
@@ -125,3 +129,13 @@ Relationships is tables.OfTenant {
 }
 
 pub fn Author.relationships(self) -> sql.Writable<Relationships> { Relationships.writable(@tenant) }
+
+pub type Probes {}
+
+Probes is tables.OfTenant {
+  Tenant = StudyTenant
+  name = "probe"
+  tenant_column = "study_id"
+}
+
+pub fn Author.probes(self) -> sql.Writable<Probes> { Probes.writable(@tenant) }

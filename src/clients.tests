@@ -57,3 +57,9 @@ pub fn add_chile(researcher: TestClient, name: Str = "Chile") -> Text {
   expect put_relationships(researcher, study, relationships).status() == 204
   study
 }
+
+pub fn add_probe(researcher: TestClient, study: Str, asn: Int, name: Str = "probe") -> TestClient {
+  added =
+    researcher.post("{study}/probes", json.object().text("name", name).int("asn", asn).finish())
+  with_token(name, added.text_at("token"))
+}

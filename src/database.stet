@@ -58,5 +58,19 @@ pub Migrations is db.Schema {
         create index relationship_by_b on relationship (study_id, b, kind)
         """,
     ),
+    db.step(
+      "create_probe",
+      """
+        create table probe (
+          id bigserial primary key,
+          study_id bigint not null references study on delete cascade,
+          asn bigint not null,
+          name text not null,
+          token_hash bytea not null unique,
+          unique (study_id, id),
+          foreign key (study_id, asn) references network);
+        create index probe_by_network on probe (study_id, asn)
+        """,
+    ),
   ]
 }

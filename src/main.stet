@@ -13,6 +13,7 @@ import ./database
 import ./detours
 import ./networks
 import ./predictions
+import ./probes
 import ./relationships
 import ./researchers
 import ./studies
@@ -24,6 +25,7 @@ fn add_routes(edit router: http.Router<Text>) {
   relationships.add_routes(edit router)
   predictions.add_routes(edit router)
   detours.add_routes(edit router)
+  probes.add_routes(edit router)
   router.health("/healthz", () => true)
 }
 

@@ -5,8 +5,8 @@ import server/db { Schema }
 import server/scenarios { anonymous }
 import server/test_db
 import ./clients {
-  add_chile, add_researcher, add_study, admin, admin_token, put_networks, put_relationships,
-  with_token,
+  add_chile, add_probe, add_researcher, add_study, admin, admin_token, put_networks,
+  put_relationships, with_token,
 }
 import ./model { Deal }
 import ./worlds
@@ -299,5 +299,35 @@ test "routes, detours and previews agree with the model on made-up studies" {
         world.expect_preview(ann, study, Deal { a: 0, b, is_peering: true })
       }
     }
+  })
+}
+
+// ## Probes
+
+test "a probe can't act as the researcher who has the same id" {
+  with_server(() => {
+    ann = add_researcher("ann")
+    study = add_chile(ann)
+    probe = add_probe(ann, study, 3)
+    expect ann.get("{study}/probes").json_at("items") == `[{"id":1,"name":"probe","asn":3}]`
+    expect probe.get("/studies").status() == 403 and probe.get("{study}/detours").status() == 403
+    expect probe.delete(study).status() == 403
+
+    expect ann.post("{study}/probes/1/token", "").status() == 201
+    expect probe.get("/studies").status() == 401
+  })
+}
+
+test "a probe is in one of the study's networks, which stays until the probe or the study goes" {
+  with_server(() => {
+    ann = add_researcher("ann")
+    study = add_chile(ann)
+    expect ann.post("{study}/probes", `{"name":"lost","asn":99}`).status() == 422
+    _ = add_probe(ann, study, 3)
+    other = add_probe(ann, study, 4, "other")
+    expect ann.delete("{study}/networks/3").text_at("code") == "has_probes"
+    expect ann.delete("{study}/probes/1").status() == 204
+    expect ann.delete("{study}/networks/3").status() == 204
+    expect ann.delete(study).status() == 204 and other.get("/studies").status() == 401
   })
 }

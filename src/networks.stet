@@ -55,8 +55,12 @@ fn list_networks(
   tx.page<Network>(rows, "asn", paging.page())
 }
 
-// Its relationships go with it.
+// Its relationships go with it. Its probes don't, since what they've seen can't be entered again.
 fn delete_network(author: Author, edit tx: Tx, asn: Asn) {
+  if tx.one<Int>("select id from {author.probes()} where asn = {asn} limit 1") is some(probe) {
+    fail error.conflict("probe {probe} is in AS{asn}", code: "has_probes")
+  }
+
   tx.must_change("delete from {author.networks()} where asn = {asn}")
 }
 
