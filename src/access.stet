@@ -8,9 +8,11 @@ import server/auth
 import server/db { Tx }
 import server/http { SignedIn, Staff }
 import server/owned
+import server/row
 import server/row_ids
 import server/tables
 import server/verbs
+import ./terms { Asn }
 
 // ## Callers
 
@@ -60,6 +62,18 @@ pub Author is verbs.Caller<Text> {
     if by.role != Int(Role.researcher) { fail error.forbidden() }
     (tenant, _) = Studies.admit_in(edit tx, by.owner(), "{given.study}")
     Author { tenant }
+  }
+}
+
+// A probe of the study in the path.
+pub check Probe { tenant: owned.TenantOf<StudyTenant>, id: Int, pub readonly asn: Asn }
+
+pub Probe is verbs.Caller<Text> {
+  checks = ["probe"]
+  fn admit(take by: SignedIn<Text>, given: InStudy, edit tx: Tx) -> Probe {
+    if by.role != Int(Role.probe) { fail error.forbidden() }
+    (tenant, place) = Probes.admit_in(edit tx, by.owner(), "{given.study}")
+    Probe { tenant, id: place.id, asn: place.asn }
   }
 }
 
@@ -138,4 +152,35 @@ Probes is tables.OfTenant {
   tenant_column = "study_id"
 }
 
+data ProbePlace is Row { id: Int, asn: Asn }
+
+Probes is tables.Admits {
+  Row = ProbePlace
+  member_column = "id"
+  id_prefix = "probe/"
+}
+
 pub fn Author.probes(self) -> sql.Writable<Probes> { Probes.writable(@tenant) }
+
+pub type Observations {}
+
+Observations is tables.OfTenant {
+  Tenant = StudyTenant
+  name = "observation"
+  tenant_column = "study_id"
+  outlives = ["path"]  // What was seen stays true when a network on the way is deleted.
+}
+
+pub fn Author.observations(self) -> sql.Writable<Observations> { Observations.writable(@tenant) }
+
+// A probe gets no rows, so that these two are all that it can do.
+pub fn Probe.count_observations(self, edit tx: Tx) -> Int {
+  row.required(tx.one<Int>("select count(*) from {Observations.readable(@tenant)}"))
+}
+
+pub fn Probe.add_observation<R: Row>(self, path: [Asn]) -> sql.Statement<sql.Returning<R>> {
+  """
+    insert into {Observations.writable(@tenant)} (probe_id, path)
+    values ({@id}, {path}::bigint[]) returning *
+    """
+}

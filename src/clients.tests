@@ -63,3 +63,7 @@ pub fn add_probe(researcher: TestClient, study: Str, asn: Int, name: Str = "prob
     researcher.post("{study}/probes", json.object().text("name", name).int("asn", asn).finish())
   with_token(name, added.text_at("token"))
 }
+
+pub fn observe(probe: TestClient, study: Str, path: [Int]) -> Reply {
+  probe.post("{study}/observations", "\{\"path\":{path}}")
+}

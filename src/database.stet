@@ -72,5 +72,19 @@ pub Migrations is db.Schema {
         create index probe_by_network on probe (study_id, asn)
         """,
     ),
+    db.step(
+      "create_observation",
+      """
+        create table observation (
+          id bigserial primary key,
+          study_id bigint not null,
+          probe_id bigint not null,
+          received_at timestamptz not null default now(),
+          path bigint[] not null check (cardinality(path) >= 2),
+          foreign key (study_id, probe_id) references probe (study_id, id) on delete cascade);
+        create index observation_by_study on observation (study_id, id);
+        create index observation_by_probe on observation (study_id, probe_id, id)
+        """,
+    ),
   ]
 }

@@ -12,6 +12,7 @@ import ./access { Role }
 import ./database
 import ./detours
 import ./networks
+import ./observations
 import ./predictions
 import ./probes
 import ./relationships
@@ -26,6 +27,7 @@ fn add_routes(edit router: http.Router<Text>) {
   predictions.add_routes(edit router)
   detours.add_routes(edit router)
   probes.add_routes(edit router)
+  observations.add_routes(edit router)
   router.health("/healthz", () => true)
 }
 

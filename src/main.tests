@@ -5,7 +5,7 @@ import server/db { Schema }
 import server/scenarios { anonymous }
 import server/test_db
 import ./clients {
-  add_chile, add_probe, add_researcher, add_study, admin, admin_token, put_networks,
+  add_chile, add_probe, add_researcher, add_study, admin, admin_token, observe, put_networks,
   put_relationships, with_token,
 }
 import ./model { Deal }
@@ -329,5 +329,62 @@ test "a probe is in one of the study's networks, which stays until the probe or 
     expect ann.delete("{study}/probes/1").status() == 204
     expect ann.delete("{study}/networks/3").status() == 204
     expect ann.delete(study).status() == 204 and other.get("/studies").status() == 401
+  })
+}
+
+// ## Observations
+
+test "a probe reports a path from its own network, and a repeated hop counts once" {
+  with_server(() => {
+    ann = add_researcher("ann")
+    study = add_chile(ann)
+    probe = add_probe(ann, study, 3)
+    expect observe(probe, study, [3, 3, 1, 1, 1, 10]).json_at("path") == "[3,1,10]"
+    expect observe(probe, study, [3, 99, 3]).json_at("path") == "[3,99,3]"
+    expect observe(probe, study, [1, 10]).text_at("code") == "wrong_source"
+    expect observe(probe, study, List.filled_by(64, i => i + 3)).status() == 201
+    expect observe(probe, study, List.filled_by(65, i => i + 3)).status() == 400
+    expect observe(probe, study, []).status() == 400
+      and observe(probe, study, [3, 3]).status() == 400
+    expect observe(probe, study, [3, 0]).status() == 400
+  })
+}
+
+test "only a study's own probes report to it, and only its author deletes a report" {
+  with_server(() => {
+    ann = add_researcher("ann")
+    (study, other) = (add_chile(ann), add_chile(ann))
+    probe = add_probe(ann, study, 3)
+    expect observe(probe, other, [3, 1]).status() == 404
+    expect observe(ann, study, [3, 1]).status() == 403
+
+    id = observe(probe, study, [3, 1]).int_at("id")
+    expect probe.delete("{study}/observations/{id}").status() == 403
+    expect ann.delete("{other}/observations/{id}").status() == 404
+    expect ann.delete("{study}/observations/{id}").status() == 204
+  })
+}
+
+test "probes that report at once are all heard" {
+  with_server(() => {
+    ann = add_researcher("ann")
+    study = add_chile(ann)
+    hosts = List.filled_by(4, i => add_probe(ann, study, i + 1, "probe {i}"))
+    statuses = tasks.map_index(4, i => observe(hosts[i], study, [i + 1, 10]).status())
+    expect statuses.all(status => status == 201)
+    expect test_db.rows("select id from observation").size == 4
+    expect ann.delete(study).status() == 204
+    expect test_db.rows("select id from observation").is_empty()
+  })
+}
+
+test "a retry doesn't report a path twice, even if a reply is lost" {
+  with_server(() => {
+    ann = add_researcher("ann")
+    study = add_chile(ann)
+    probe = add_probe(ann, study, 3).with_header("idempotency-key", "k")
+    _ = simulate(only: [:lost_reply], () => observe(probe, study, [3, 1]))
+    expect observe(probe, study, [3, 1]).status() == 201
+    expect test_db.rows("select id from observation").size == 1
   })
 }

@@ -51,6 +51,7 @@ fn replace_token(author: Author, edit tx: Tx, id: Int) -> http.Response {
   http.json_with_token(201, "token", token)
 }
 
+// Its observations go with it.
 fn delete_probe(author: Author, edit tx: Tx, id: Int) {
   tx.must_change("delete from {author.probes()} where id = {id}")
 }
