@@ -9,6 +9,7 @@ import server/config
 import server/db { Db }
 import server/http
 import ./access { Role }
+import ./comparisons
 import ./database
 import ./detours
 import ./networks
@@ -28,6 +29,7 @@ fn add_routes(edit router: http.Router<Text>) {
   detours.add_routes(edit router)
   probes.add_routes(edit router)
   observations.add_routes(edit router)
+  comparisons.add_routes(edit router)
   router.health("/healthz", () => true)
 }
 

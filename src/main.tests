@@ -388,3 +388,52 @@ test "a retry doesn't report a path twice, even if a reply is lost" {
     expect test_db.rows("select id from observation").size == 1
   })
 }
+
+// ## Comparisons
+
+test "each observation gets a verdict, by the relationships as they are now" {
+  with_server(() => {
+    ann = add_researcher("ann")
+    study = add_chile(ann)
+    (probe, other) = (add_probe(ann, study, 3), add_probe(ann, study, 1, "other"))
+    _ = put_relationships(ann, study, ["1 peer_of 5", "5 peer_of 2"])
+    cases: List<(List<Int>, Str)> = [
+      ([3, 1, 10, 20, 2, 4], "matches"),
+      ([3, 1, 2, 4], "unknown_link"),
+      ([3, 1, 99], "unknown_link"),
+      ([3, 1, 5, 2, 4], "breaks_rules"),
+      ([3, 1, 10, 1, 5], "breaks_rules"),
+      ([3, 1, 3], "breaks_rules"),
+    ]
+    for (path, _) in cases { _ = observe(probe, study, path) }
+    _ = observe(other, study, [1, 3])
+
+    listed = ann.get("{study}/observations?probe_id=1")
+    expect listed.int_at("items.size") == cases.size
+    for at, (_, verdict) in cases { expect listed.text_at("items.{at}.verdict") == verdict }
+    expect listed.json_at("items.0.abroad") == `["US","BR"]`
+      and listed.json_at("items.1.abroad") == "[]"
+    expect listed.json_at("items.1.predicted.path") == "[3,1,10,20,2,4]"
+    expect listed.json_at("items.2.predicted") == "null"
+    expect ann.get("{study}/comparison").body
+      == `{"matches":2,"other_route":0,"breaks_rules":3,"unknown_link":2}`
+
+    // The second path gave away a peering that nobody had entered.
+    _ = put_relationships(ann, study, ["1 peer_of 2"])
+    expect ann.get("{study}/comparison?probe_id=1").body
+      == `{"matches":1,"other_route":1,"breaks_rules":3,"unknown_link":1}`
+    expect ann.get("{study}/comparison?probe_id=9").status() == 404
+  })
+}
+
+test "verdicts agree with the model on made-up studies" {
+  set_time_limit(120s)
+  with_server(() => {
+    ann = add_researcher("ann")
+    for seed in 0..25 {
+      world = worlds.draw(u64(seed))
+      study = world.enter(ann)
+      world.expect_verdicts(ann, study, add_probe(ann, study, 1), u64(seed))
+    }
+  })
+}

@@ -52,8 +52,7 @@ pub fn Topology.domestic(self) -> List<Size> {
   found
 }
 
-// `via` and `path` are null if there's no route. `abroad` lists the foreign countries between the
-// two ends, in the order that the path first enters them.
+// `via` and `path` are null if there's no route.
 pub data Prediction { from: Asn, to: Asn, via: Via?, path: List<Asn>?, abroad: List<Country> }
 pub Prediction is Json { writes_null = true }
 
@@ -62,20 +61,24 @@ pub fn Topology.predict(self, from: Size, to: Size) -> Prediction {
 }
 
 pub fn Topology.describe(self, routes: Routes, from: Size) -> Prediction {
-  path = routes.path(from)
-  var abroad = List<Country>()
-  if path is some(numbers) {
-    for at in 1..numbers.size - 1 {
-      country = @networks[numbers[at]].country
-      if country != @home { abroad.push_unique(country) }
-    }
-  }
-
+  path = routes.path(from)?.map(number => @networks[number].asn)
   Prediction {
     from: @networks[from].asn,
     to: @networks[routes.destination].asn,
     via: if from == routes.destination { none } else { routes.from(from)?.via },
-    path: path?.map(number => @networks[number].asn),
-    abroad,
+    abroad: if path is some(asns) { @countries_abroad(asns) } else { [] },
+    path,
   }
+}
+
+// Lists the foreign countries between a path's two ends, in the order that it first enters them.
+// A network that the study lacks has no known country.
+pub fn Topology.countries_abroad(self, path: [Asn]) -> List<Country> {
+  var countries = List<Country>()
+  for at in 1..path.size - 1 {
+    country = @networks[@number_of(path[at]) else continue].country
+    if country != @home { countries.push_unique(country) }
+  }
+
+  countries
 }

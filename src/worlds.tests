@@ -1,7 +1,7 @@
 // Enters a made-up study, and expects the server to say of it just what the model does.
 import random
 import server/scenarios { TestClient }
-import ./clients { add_study, put_networks, put_relationships }
+import ./clients { add_study, observe, put_networks, put_relationships }
 import ./model { Deal }
 
 // The model's network n is AS(n + 1), and is in `countries[n]`.
@@ -109,5 +109,48 @@ pub fn World.expect_preview(self, researcher: TestClient, study: Str, peering: D
   for at, (from, to) in changed {
     expect reply.json_at("items.{at}.before.path") == as_json(@path(from, to))
     expect reply.json_at("items.{at}.after.path") == as_json(agreed.path(from, to))
+  }
+}
+
+// Has a probe in the first network report some random walks, which mostly keep to the links.
+pub fn World.expect_verdicts(
+  self,
+  researcher: TestClient,
+  study: Str,
+  probe: TestClient,
+  seed: u64,
+) {
+  var rng = random.new(seed), expected = List<Str>()
+  for _ in 0..10 {
+    var path: List<Int> = [0]
+    for _ in 0..=rng.below(4) {
+      here = path[path.size - 1]
+      others = List.filled_by(model.size, n => Int(n)).filter(n => n != here)
+      linked = others.filter(n => model.cost(@deals, here, n) is not none)
+      choices = if linked.is_empty() or rng.below(10) == 0 { others } else { linked }
+      path.push(choices[rng.below(choices.size)])
+    }
+
+    expect observe(probe, study, path.map(n => n + 1)).status() == 201
+    expected.push(@verdict(path))
+  }
+
+  (listed, tally) = (researcher.get("{study}/observations"), researcher.get("{study}/comparison"))
+  for at, verdict in expected {
+    expect listed.text_at("items.{at}.verdict") == verdict
+    expect tally.int_at(verdict) == expected.count(other => other == verdict)
+  }
+}
+
+fn World.verdict(self, path: [Int]) -> Literal {
+  for at in 1..path.size {
+    if model.cost(@deals, path[at - 1], path[at]) is none { return "unknown_link" }
+  }
+
+  if not model.is_allowed(@deals, path) { return "breaks_rules" }
+  if @path(path[0], path[path.size - 1]) is some(best) and best == path {
+    "matches"
+  } else {
+    "other_route"
   }
 }

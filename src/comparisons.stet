@@ -1,0 +1,61 @@
+// The routes that set observations beside predictions. A verdict isn't stored, so it's always about
+// the relationships as they are now.
+import error
+import sql
+import server/db { Page, Tx }
+import server/http
+import server/owned
+import server/verbs { Verbs }
+import ./access { Author, Observations }
+import ./loading
+import ./observations { Observation }
+import ./terms
+import ./verdicts { Compared, Tally }
+
+pub fn add_routes(edit router: http.Router<Text>) {
+  router.with(terms.analysis_limits, group => {
+    group.read("GET /studies/:study/observations", list_observations)
+    group.read("GET /studies/:study/comparison", show_comparison)
+  })
+}
+
+data Filter is http.Query { probe_id: Int? = none }
+
+fn chosen(author: Author, edit tx: Tx, filter: Filter) -> sql.Rows<Observations> {
+  rows = author.observations().read_only()
+  id = filter.probe_id else return rows
+  _ = error.found(tx.one<Int>("select id from {author.probes()} where id = {id}"))
+  rows.where("probe_id = {id}")
+}
+
+fn list_observations(
+  author: Author,
+  request: http.Request,
+  filter: Filter,
+  paging: owned.Wanted<100>,
+) -> Page<Compared> {
+  (page, study) = db.snapshot(tx => {
+    found = tx.page<Observation>(chosen(author, edit tx, filter), "id", paging.page())
+    (
+      found,
+      loading.load_above(
+        author,
+        edit tx,
+        found.items.flat_map(seen => seen.path.map(asn => Int(asn))),
+      ),
+    )
+  })
+
+  Page { items: request.compute(() => verdicts.compare(study, page.items)), next: page.next }
+}
+
+fn show_comparison(author: Author, request: http.Request, filter: Filter) -> Tally {
+  (all, study) = db.snapshot(tx => {
+    rows = chosen(author, edit tx, filter)
+    visited =
+      tx.all<Int>("select unnest(path) from {rows} intersect select asn from {author.networks()}")
+    (tx.all<Observation>("select * from {rows}"), loading.load_above(author, edit tx, visited))
+  })
+
+  request.compute(() => verdicts.tally(study, all))
+}
