@@ -94,6 +94,8 @@ pub Detours is Json
 
 pub fn detours(study: Topology, window: Window) -> Detours {
   (domestic, is_foreign) = (study.domestic(), study.foreign_flags())
+  study.check_effort(domestic.size)
+
   domestic_graph = without_foreign_links(study.graph, is_foreign)
   var totals = Totals {}, pager = Pager(window), items = List<Detour>()
   for to in domestic {
@@ -168,6 +170,8 @@ pub Preview is Json
 // Says what would become of the domestic pairs if a and b, who have no relationship, were peers.
 pub fn preview(study: Topology, a: Size, b: Size, window: Window) -> Preview {
   (domestic, is_foreign) = (study.domestic(), study.foreign_flags())
+  study.check_effort(2 * domestic.size)
+
   var agreed = copy study.graph, preview = Preview {}, pager = Pager(window)
   agreed.add(Link { a, kind: :peer_of, b })
   for to in domestic {

@@ -1,10 +1,14 @@
 // A study's networks in memory: the graph that routing works on, and who each of its numbers is.
+import error
 import json { Json }
 import sql { Row }
 import ./graph { Graph, Link, Via }
 import ./relationships { Relationship }
 import ./routing { Routes }
 import ./terms { Asn, Country }
+
+// The most destinations times networks and links that one request may search.
+const max_effort = 3_000_000_000
 
 pub data Network { asn: Asn, country: Country }
 pub Network is Row
@@ -37,6 +41,18 @@ pub fn Topology.new(
 }
 
 pub fn Topology.number_of(self, asn: Int) -> Size? { @numbers.get(asn) }
+
+// Refuses at once a question that would otherwise keep a core busy until its time ran out.
+pub fn Topology.check_effort(self, destinations: Size) {
+  size = @networks.size + @graph.links.size
+  if destinations * size > max_effort {
+    fail error.new(
+      422,
+      "{destinations} destinations among {size} networks and links are too many for one request",
+      code: "too_large",
+    )
+  }
+}
 
 // Says for each network whether it's in another country.
 pub fn Topology.foreign_flags(self) -> List<Bool> {

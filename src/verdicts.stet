@@ -42,6 +42,7 @@ fn predict_each(study: Topology, all: [Observation], visit: fn(Observation, Pred
     by_destination.get_or_insert(destination_of(observation), []).push(at)
   }
 
+  study.check_effort(by_destination.count((asn, _) => study.number_of(asn) is not none))
   for asn, group in by_destination {
     to = study.number_of(asn) else {
       for at in group { visit(all[at], none) }

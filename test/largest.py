@@ -98,6 +98,12 @@ def run(token):
     tally = call(token, f"{study}/comparison")
     assert tally["matches"] == 1 and sum(tally.values()) == OBSERVATIONS
 
+    # With every network at home, there are ten billion pairs. A single route can still be asked for.
+    enter(token, study, "networks", [network(n, "CL") for n in range(1, NETWORKS + 1)])
+    assert call(token, f"{study}/detours", status=422)["code"] == "too_large"
+    assert call(token, f"{study}/peering-preview/99800/100000", status=422)["code"] == "too_large"
+    assert call(token, f"{study}/routes/99800/100000")["abroad"] == []
+
 
 server = subprocess.Popen([os.environ["PROGRAM"]], env={**os.environ, "ADMIN_TOKEN": ADMIN})
 try:
