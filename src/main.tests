@@ -1,6 +1,8 @@
 // These tests run the real server beside an empty database, on a simulated network and clock.
+import error
 import keys { FakeKeys }
 import tasks
+import server/access_test { Customer }
 import server/db { Schema }
 import server/scenarios { anonymous }
 import server/test_db
@@ -138,6 +140,21 @@ test "requests that race leave a pair with one relationship" {
       == [204, 204, 204]
     expect ann.get("{study}/relationships?asn=5").int_at("items.size") == 1
   })
+}
+
+test "the database itself refuses a second relationship for a pair, or one with itself" {
+  with_server(() => {
+    _ = add_chile(add_researcher("ann"))
+    with db.Pool = db.new_pool(), db.Db = test_db.of_scene() {
+      expect insert_peering(1, 2) == 1
+      expect insert_peering(3, 1) fails error.Error { cause: :duplicate(_), .. }
+      expect insert_peering(5, 5) fails error.Error { cause: :constraint(_), .. }
+    }
+  })
+}
+
+fn insert_peering(a: Int, b: Int) -> Int {
+  db.execute("insert into relationship (study_id, a, kind, b) values (1, {a}, 'peer_of', {b})")
 }
 
 test "a network's relationships are deleted with it, and only in its own study" {
@@ -436,4 +453,40 @@ test "verdicts agree with the model on made-up studies" {
       world.expect_verdicts(ann, study, add_probe(ann, study, 1), u64(seed))
     }
   })
+}
+
+// ## Access
+
+// An analysis shows no names, so each researcher has AS numbers of their own, by which a leak is
+// known.
+fn set_up_researcher(name: Str) -> Customer {
+  base = 1_000_000_000 + 10 * name.bytes.sum(letter => Int(letter) * Int(letter))
+  (a, b, c, abroad) = (base + 1, base + 2, base + 3, base + 4)
+  researcher = add_researcher(name)
+  study = add_study(researcher, name)
+  _ = put_networks(researcher, study, ["{a} CL", "{b} CL", "{c} CL", "{abroad} US"])
+  for customer in [a, b, c] {
+    _ = put_relationships(researcher, study, ["{abroad} provider_of {customer}"])
+  }
+
+  _ = put_relationships(researcher, study, ["{a} peer_of {c}"])
+  _ = researcher.delete("{study}/relationships/{a}/{c}")
+
+  probe = add_probe(researcher, study, a, "{name}'s probe")
+  _ = observe(probe, study, [a, abroad, b])
+  _ = researcher.get("{study}/routes/{a}/{b}")
+  for list in ["{study}/routes/{a}", "{study}/detours", "{study}/peering-preview/{a}/{b}"] {
+    _ = researcher.get("{list}?after={researcher.get("{list}?limit=1").text_at("next")}")
+  }
+
+  Customer { people: [researcher, probe], refused: [(probe, "GET DELETE /studies/*")] }
+}
+
+// This finds each route by itself, including any that are added later, and fails if one researcher
+// or their probe can see or change another's study.
+test "each route keeps researchers apart" {
+  set_time_limit(5m)
+  access_test.run(with_server, set_up_researcher, [
+    :untested("/researchers/*"),  // Only the admin can call these.
+  ])
 }
