@@ -20,3 +20,22 @@
 5. A preview changes nothing, and says just what would happen if the agreement were entered.
 6. Two networks have at most one relationship, and none has one with itself.
 7. Nobody else sees or changes my study. My probes can only add paths that start where they are.
+
+## Other rules
+- A pair has a direction. A to B and B to A count as two, since their paths may differ.
+- A network is in one country, written as two capital letters. A study's country never changes.
+- A ring of networks that are each other's providers is accepted, since measured data can have one.
+- A batch is saved whole or not at all. It may not list a network or a pair twice, and its
+  relationships may only name networks that are already entered.
+- Deleting a network deletes its relationships, and leaves the observations that name it. It's
+  refused while the network has a probe. Deleting a probe deletes its observations.
+- Only two networks that have no relationship can be previewed. Either may be foreign.
+- In a reported path, a network that's listed several times in a row counts once. The path then has
+  2 to 64 networks. It may loop, or name networks that the study doesn't have.
+- A verdict goes by the relationships as they are now. A path with an unknown link is
+  `unknown_link`, whatever else is wrong with it. Every observation counts, even a repeat.
+- A researcher can have 100 studies. A study can have 100,000 networks, 1,000,000 relationships,
+  10,000 probes and 100,000 observations. A write past a quota gets 409, and a batch over 1 MiB 413.
+- A question gets 422 if its destinations, times the networks and links that they depend on, are over
+  3 billion. A preview counts double. One that takes over a minute gets 504.
+- A token is shown once, and replacing it ends the old one. The admin can't call a study's routes.
