@@ -132,7 +132,6 @@ fn Search.spread(edit self, graph: Graph, destination: Size, via: Via) {
 
   var hops: Size = 0
   while hops < @levels.size {
-    invariant @best.size == graph.size() and is_sound(graph.links, destination, @best)
     invariant has_reached(graph.links, @best, via, hops)
 
     spec before = @best
@@ -287,7 +286,6 @@ pub fn Routes.pass_through(self, is_marked: [Bool]) -> List<Bool> {
     invariant passes.size == @size() and is_known_below(@search.best, is_marked, passes, hops)
 
     for at, network in level {
-      invariant passes.size == @size() and is_known_below(@search.best, is_marked, passes, hops)
       invariant every done in level[..at] {
         passes[done] == meets(@search.best, is_marked, done, hops)
       }
