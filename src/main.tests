@@ -349,6 +349,22 @@ test "a probe is in one of the study's networks, which stays until the probe or 
   })
 }
 
+test "a study's probes stop at the quota" {
+  with_server(() => {
+    ann = add_researcher("ann")
+    study = add_chile(ann)
+    with db.Pool = db.new_pool(), db.Db = test_db.of_scene() {
+      _ = db.execute("""
+        insert into probe (study_id, asn, name, token_hash)
+        select 1, 3, 'probe', int4send(n) from generate_series(1, 9999) n
+        """)
+    }
+
+    last = `{"name":"last","asn":3}`
+    expect tasks.map_index(2, _ => ann.post("{study}/probes", last).status()).sorted() == [201, 409]
+  })
+}
+
 // ## Observations
 
 test "a probe reports a path from its own network, and a repeated hop counts once" {
@@ -391,6 +407,26 @@ test "probes that report at once are all heard" {
     expect statuses.all(status => status == 201)
     expect test_db.rows("select id from observation").size == 4
     expect ann.delete(study).status() == 204
+    expect test_db.rows("select id from observation").is_empty()
+  })
+}
+
+test "a report that races its probe's deletion leaves nothing behind" {
+  with_server(() => {
+    ann = add_researcher("ann")
+    study = add_chile(ann)
+    probe = add_probe(ann, study, 3)
+    turn_to_delete = each(0..3)
+    statuses = tasks.map_index(3, i => {
+      if i == turn_to_delete { return ann.delete("{study}/probes/1").status() }
+      observe(probe, study, [3, 1]).status()
+    })
+
+    // A report comes first, or finds the probe gone as it signs in or as it's admitted.
+    for i, status in statuses {
+      expect if i == turn_to_delete { status == 204 } else { status is 201 | 401 | 404 }
+    }
+
     expect test_db.rows("select id from observation").is_empty()
   })
 }
