@@ -1,40 +1,11 @@
 #!/usr/bin/env python3
 """Fills a study to its quotas, in the shape of the internet, and asks the built program about it."""
-import json
-import os
 import random
-import subprocess
-import time
-import urllib.error
-import urllib.request
 
-ADMIN = "the admin's token for tests"
+from service import add_study, call, enter, network, new_service, sql
+
 NETWORKS, RELATIONSHIPS, OBSERVATIONS = 100_000, 1_000_000, 100_000
 CORE, TRANSIT = 20, 10_000
-
-
-def call(token, path, body=None, status=200):
-    data = None if body is None else json.dumps(body, separators=(",", ":")).encode()
-    headers = {"authorization": f"Bearer {token}", "content-type": "application/json"}
-    started = time.time()
-    try:
-        reply = urllib.request.urlopen(urllib.request.Request(os.environ["URL"] + path, data, headers))
-    except urllib.error.HTTPError as refusal:
-        reply = refusal
-    text = reply.read()
-    assert reply.status == status, (path, reply.status, text[:300])
-    if body is None:
-        print(f"{time.time() - started:6.2f} s  {path}", flush=True)
-    return json.loads(text) if text else None
-
-
-def wait_for_server():
-    for _ in range(300):
-        try:
-            return call(ADMIN, "/researchers", {"name": "ann"}, 201)["token"]
-        except urllib.error.URLError:
-            time.sleep(0.1)
-    raise SystemExit("the server didn't start")
 
 
 def make_relationships():
@@ -51,23 +22,12 @@ def make_relationships():
     return [{"a": a, "kind": kind, "b": b} for (a, b), kind in links.items()]
 
 
-def enter(token, path, name, rows):
-    started = time.time()
-    for at in range(0, len(rows), 20_000):
-        call(token, f"{path}/{name}", {name: rows[at:at + 20_000]}, 204)
-    print(f"{time.time() - started:6.2f} s  entering {len(rows)} {name}", flush=True)
-
-
-def network(asn, country):
-    return {"asn": asn, "name": f"AS{asn}", "country": country}
-
-
 def expect_over_quota(token, path, body):
     assert call(token, path, body, 409)["code"] == "over_quota"
 
 
 def run(token):
-    study = f"/studies/{call(token, '/studies', {'name': 'World'}, 201)['id']}"
+    study = add_study(token)
     networks = [network(n, "US" if n % 200 else "CL") for n in range(1, NETWORKS + 1)]
     enter(token, study, "networks", networks)
     enter(token, study, "relationships", make_relationships())
@@ -89,10 +49,10 @@ def run(token):
     # as long as a path can be.
     probe = call(token, f"{study}/probes", {"name": "probe", "asn": 99_800}, 201)
     call(probe["token"], f"{study}/observations", {"path": path}, 201)
-    subprocess.run(["psql", "-q", os.environ["DATABASE_URL"], "-c", f"""
+    sql(f"""
         insert into observation (study_id, probe_id, path)
         select study_id, id, array[asn] || array(select generate_series(1, 62)::bigint) || (n % 400 + 1) * 200::bigint
-        from probe, generate_series(2, {OBSERVATIONS}) n"""], check=True)
+        from probe, generate_series(2, {OBSERVATIONS}) n""")
     expect_over_quota(probe["token"], f"{study}/observations", {"path": path})
     assert call(token, f"{study}/observations")["items"][0]["verdict"] == "matches"
     tally = call(token, f"{study}/comparison")
@@ -105,9 +65,5 @@ def run(token):
     assert call(token, f"{study}/routes/99800/100000")["abroad"] == []
 
 
-server = subprocess.Popen([os.environ["PROGRAM"]], env={**os.environ, "ADMIN_TOKEN": ADMIN})
-try:
-    run(wait_for_server())
-finally:
-    server.terminate()
-    server.wait()
+with new_service() as ann:
+    run(ann)
