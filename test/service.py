@@ -9,6 +9,8 @@ import urllib.error
 import urllib.request
 
 ADMIN = "the admin's token for tests"
+PROMPTLY = 10  # seconds
+TABLES = ["study", "network", "relationship", "probe", "observation"]
 schemas = (f"run_{n}" for n in itertools.count(1))
 
 
@@ -42,19 +44,33 @@ def sql(statement):
     return subprocess.run(command, check=True, stdout=subprocess.PIPE, text=True).stdout.strip()
 
 
-def call(token, path, body=None, status=200):
+def idle():
+    """Does at once what Postgres does in an idle minute: it takes statistics of the tables, and
+    plans by them from then on. They aren't taken again by chance, so a later study is new to it."""
+    sql("; ".join(f"alter table {table} set (autovacuum_enabled = false)" for table in TABLES))
+    sql(f"vacuum analyze {', '.join(TABLES)}")
+
+
+def call(token, path, body=None, status=200, method=None, within=None):
     data = None if body is None else json.dumps(body, separators=(",", ":")).encode()
     headers = {"authorization": f"Bearer {token}", "content-type": "application/json"}
+    request = urllib.request.Request(os.environ["URL"] + path, data, headers, method=method)
     started = time.time()
     try:
-        reply = urllib.request.urlopen(urllib.request.Request(os.environ["URL"] + path, data, headers))
+        reply = urllib.request.urlopen(request, timeout=within)
     except urllib.error.HTTPError as refusal:
         reply = refusal
+    except TimeoutError:
+        raise SystemExit(f"{request.get_method()} {path} wasn't answered within {within} s")
     text = reply.read()
     assert reply.status == status, (path, reply.status, text[:300])
     if body is None:
-        print(f"{time.time() - started:6.2f} s  {path}", flush=True)
+        print(f"{time.time() - started:6.2f} s  {request.get_method()} {path}", flush=True)
     return json.loads(text) if text else None
+
+
+def delete(token, path, status=204):
+    call(token, path, status=status, method="DELETE", within=PROMPTLY)
 
 
 def add_researcher(name):

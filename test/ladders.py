@@ -1,0 +1,80 @@
+#!/usr/bin/env python3
+"""Deletes a large study that was just entered, in a service that has been in use."""
+from service import add_researcher, add_study, call, delete, enter, idle, network, new_service
+
+
+def add_ladder(token, size):
+    """AS1 and AS2 are at home, and each network buys transit from the six below it."""
+    study, asns = add_study(token), range(1, size + 1)
+    enter(token, study, "networks", [network(n, "CL" if n <= 2 else "US") for n in asns])
+    links = [{"a": a, "kind": "provider_of", "b": b} for b in asns for a in range(max(b - 6, 1), b)]
+    enter(token, study, "relationships", links)
+    return study
+
+
+def add_small_then_large(token):
+    small = add_ladder(token, 1_000)
+    idle()
+    return small, add_ladder(token, 80_000)
+
+
+def count(token, path):
+    page = call(token, path)
+    total = len(page["items"])
+    while "next" in page:
+        page = call(token, f"{path}?after={page['next']}")
+        total += len(page["items"])
+    return total
+
+
+def it_goes_and_the_other_study_stays(ann):
+    small, large = add_small_then_large(ann)
+    delete(ann, large)
+    call(ann, large, status=404)
+
+    assert count(ann, f"{small}/networks") == 1_000
+    assert count(ann, f"{small}/relationships") == 5_979
+    assert call(ann, f"{small}/routes/1/2")["path"] == [1, 2]
+    assert call(ann, f"{small}/detours")["totals"] == {"at_home": 2, "abroad": 0, "unreachable": 0}
+
+
+def it_goes_from_beside_larger_ones(ann):
+    for _ in range(2):
+        add_ladder(ann, 80_000)
+    idle()
+    delete(ann, add_ladder(ann, 13_000))
+
+
+def its_probe_goes_too(ann):
+    _, large = add_small_then_large(ann)
+    probe = call(ann, f"{large}/probes", {"name": "probe", "asn": 1}, 201)["token"]
+    call(probe, f"{large}/observations", {"path": [1, 2]}, 201)
+    delete(ann, large)
+    call(probe, f"{large}/observations", {"path": [1, 2]}, 401)
+
+
+def one_network_goes_first(ann):
+    _, large = add_small_then_large(ann)
+    delete(ann, f"{large}/networks/80000")
+    assert len(call(ann, f"{large}/relationships?asn=79999")["items"]) == 6
+    delete(ann, large)
+
+
+def only_its_author_deletes_it(ann):
+    _, large = add_small_then_large(ann)
+    delete(add_researcher("bo"), large, status=404)
+    call(ann, large)
+    delete(ann, large)
+    delete(ann, large, status=404)
+
+
+for case in [
+    it_goes_and_the_other_study_stays,
+    it_goes_from_beside_larger_ones,
+    its_probe_goes_too,
+    one_network_goes_first,
+    only_its_author_deletes_it,
+]:
+    print(case.__name__, flush=True)
+    with new_service() as token:
+        case(token)
