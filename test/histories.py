@@ -1,9 +1,10 @@
 #!/usr/bin/env python3
 """Draws what a service has been through, and then a large study. Whatever Postgres has come to
-believe of its tables, each delete is prompt, takes the whole study, and takes nothing else."""
+believe of its tables, a question about that study is answered promptly. And each delete is prompt,
+takes the whole study, and takes nothing else."""
 import random
 
-from service import TABLES, add_study, delete, idle, new_service, sql
+from service import PROMPTLY, TABLES, add_study, call, delete, idle, new_service, sql
 
 
 def add(token, networks, providers, spread, probes, hosts, reports):
@@ -83,7 +84,9 @@ for seed in range(10):
     rng = random.Random(seed)
     with new_service() as ann:
         live_through(ann, rng)
-        expect_deleted(ann, add_large(ann, rng))
+        large = add_large(ann, rng)
+        call(ann, f"{large}/detours", within=PROMPTLY)
+        expect_deleted(ann, large)
 
 # Few seeds draw this. Postgres takes the table of probes for empty, and each connection last saw
 # its indexes when they were small.

@@ -1,6 +1,9 @@
 #!/usr/bin/env python3
-"""Deletes a large study that was just entered, in a service that has been in use."""
-from service import add_researcher, add_study, call, delete, enter, idle, network, new_service
+"""Deletes or asks about a large study that was just entered, in a service that has been in use."""
+import random
+
+from service import (
+    PROMPTLY, add_researcher, add_study, call, delete, enter, idle, network, new_service)
 
 
 def add_ladder(token, size):
@@ -68,12 +71,26 @@ def only_its_author_deletes_it(ann):
     delete(ann, large, status=404)
 
 
+def its_detours_are_listed(ann):
+    """At this size, the index of each network's providers is a level deeper than the others."""
+    add_ladder(ann, 1_000)
+    idle()
+    tree, asns = add_study(ann), range(1, 38_001)
+    enter(ann, tree, "networks", [network(n, "US" if n % 100 else "CL") for n in asns])
+    links = [{"a": b // 3 + 1, "kind": "provider_of", "b": b} for b in asns[1:]]
+    random.Random(1).shuffle(links)
+    enter(ann, tree, "relationships", links)
+    totals = call(ann, f"{tree}/detours", within=PROMPTLY)["totals"]
+    assert totals["at_home"] + totals["abroad"] == 380 * 379
+
+
 for case in [
     it_goes_and_the_other_study_stays,
     it_goes_from_beside_larger_ones,
     its_probe_goes_too,
     one_network_goes_first,
     only_its_author_deletes_it,
+    its_detours_are_listed,
 ]:
     print(case.__name__, flush=True)
     with new_service() as token:
