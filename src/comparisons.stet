@@ -23,7 +23,9 @@ data Filter is http.Query { probe_id: Int? = none }
 
 fn chosen(author: Author, edit tx: Tx, filter: Filter) -> sql.Rows<Observations> {
   rows = author.observations().read_only()
-  id = filter.probe_id else return rows
+
+  // Every id is over 0. Saying so lets a page use its index (see database.stet).
+  id = filter.probe_id else return rows.where("id > 0")
   _ = error.found(tx.one<Int>("select id from {author.probes()} where id = {id}"))
   rows.where("probe_id = {id}")
 }

@@ -86,5 +86,54 @@ pub Migrations is db.Schema {
         create index observation_by_probe on observation (study_id, probe_id, id)
         """,
     ),
+
+    // Postgres takes a study that's newer than its statistics for an empty one, so any index that
+    // starts with study_id looks as good to it as any other. Given the wrong one, it reads the
+    // whole study for each network or probe that it looks up, as a foreign key does for each that's
+    // deleted. So each of those lookups must have only one index that it can use.
+    //
+    // That's what the `where`s are for. They're true of every row, but a statement can only use an
+    // index if its own conditions imply that, as `a = 7` or `a > 0` does for `a is not null`.
+    db.step(
+      "index_relationship_from_a",
+      """
+        create unique index concurrently if not exists relationship_from_a
+        on relationship (study_id, a, b) where a is not null
+        """,
+    ),
+    db.step(
+      "index_relationship_to_b",
+      """
+        create index concurrently if not exists relationship_to_b
+        on relationship (study_id, b, kind) where b is not null
+        """,
+    ),
+    db.step(
+      "index_relationship_pair",
+      """
+        create unique index concurrently if not exists relationship_pair
+        on relationship (study_id, least(a, b), greatest(a, b)) where a <> b
+        """,
+    ),
+    // An older build's `on conflict` doesn't fit the new one_for_each_pair.
+    db.step(
+      "drop_rival_relationship_indexes",
+      """
+        alter table relationship drop constraint relationship_pkey;
+        drop index relationship_by_b, one_for_each_pair;
+        alter index relationship_pair rename to one_for_each_pair
+        """,
+    ).block_rollback(),
+    db.step(
+      "index_observation_in_order",
+      """
+        create index concurrently if not exists observation_in_order
+        on observation (study_id, id) where id is not null
+        """,
+    ),
+    db.step(
+      "drop_rival_observation_index",
+      "drop index concurrently if exists observation_by_study",
+    ),
   ]
 }

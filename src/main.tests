@@ -1,6 +1,7 @@
 // These tests run the real server beside an empty database, on a simulated network and clock.
 import error
 import keys { FakeKeys }
+import sql
 import tasks
 import server/access_test { Customer }
 import server/db { Schema }
@@ -75,6 +76,31 @@ test "requests that race can't pass the quota of studies" {
   })
 }
 
+test "a study from before the indexes changed is kept, and then goes whole and alone" {
+  old_rows: List<Sql> = [
+    "insert into researcher (name, token_hash) values ('ann', 'hash')",
+    "insert into study (researcher_id, name, country) values (1, 'a', 'CL'), (1, 'b', 'CL')",
+    "insert into network select id, n, 'AS', 'CL' from study, generate_series(1, 3) n",
+    "insert into relationship select id, 1, 'provider_of', 2 from study",
+    "insert into probe (study_id, asn, name, token_hash) select id, 1, 'p', int8send(id) from study",
+    "insert into observation (study_id, probe_id, path) select study_id, id, array[1, 2] from probe",
+  ]
+  test_db.run(main, database.Migrations.steps[..8], inserts: old_rows, () => {
+    ann = with_token("ann", admin().post("/researchers/1/token", "").text_at("token"))
+    expect put_relationships(ann, "/studies/1", ["2 peer_of 1"]).status() == 204
+    expect ann.get("/studies/1/relationships").json_at("items")
+      == `[{"a":2,"kind":"peer_of","b":1}]`
+    expect ann.get("/studies/1/observations").int_at("items.size") == 1
+
+    expect ann.delete("/studies/1").status() == 204
+    left = test_db.rows("""
+      select study_id from network union all select study_id from relationship
+      union all select study_id from probe union all select study_id from observation
+      """)
+    expect left.size == 6 and left.all(row => row[0] == "2")
+  })
+}
+
 // ## Networks
 
 test "networks are added, corrected, listed and deleted" {
@@ -114,6 +140,17 @@ test "a pair's new relationship replaces its old one, either way around" {
       == `[{"a":3,"kind":"peer_of","b":1}]`
     expect ann.delete("{study}/relationships/1/3").status() == 204
     expect ann.delete("{study}/relationships/1/3").status() == 404
+  })
+}
+
+test "relationships come in pages, in order" {
+  with_server(() => {
+    ann = add_researcher("ann")
+    study = add_chile(ann)
+    first = ann.get("{study}/relationships?limit=3")
+    expect first.json_at("items.2") == `{"a":10,"kind":"provider_of","b":1}`
+    expect ann.get("{study}/relationships?after={first.text_at("next")}").body
+      == `{"items":[{"a":10,"kind":"peer_of","b":20},{"a":20,"kind":"provider_of","b":2}]}`
   })
 }
 

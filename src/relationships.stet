@@ -30,6 +30,12 @@ pub Relationship is Row
 
 data Batch is Json { relationships: List<Relationship> }
 
+// `a > 0` is true of them all, but no index serves without it (see database.stet). No two have the
+// same a and b.
+fn whole_study(author: Author) -> sql.Rows<Relationship> {
+  "select a, kind, b from {author.relationships()} where a > 0"
+}
+
 // Each takes the place of any relationship that its two networks had, either way around.
 fn put_relationships(author: Author, edit tx: Tx, batch: Batch) {
   var pairs = Set<(Int, Int)>(), named = Set<Int>()
@@ -50,9 +56,10 @@ fn put_relationships(author: Author, edit tx: Tx, batch: Batch) {
 
   networks.check_entered(author, edit tx, named.keys())
   _ = tx.insert_all(author.relationships(), batch.relationships, on_conflict: """
-    (least(a, b), greatest(a, b)) do update set a = excluded.a, kind = excluded.kind, b = excluded.b
+    (least(a, b), greatest(a, b)) where a <> b
+    do update set a = excluded.a, kind = excluded.kind, b = excluded.b
     """)
-  count = row.required(tx.one<Int>("select count(*) from {author.relationships()}"))
+  count = row.required(tx.one<Int>("select count(*) from {whole_study(author)}"))
   if count > max_relationships {
     fail error.conflict(
       "a study can have at most {max_relationships} relationships",
@@ -69,7 +76,7 @@ fn list_relationships(
   filter: Filter,
   paging: owned.Wanted<1000>,
 ) -> Page<Relationship> {
-  var rows = author.relationships()
+  var rows = whole_study(author)
   if filter.asn is some(asn) { rows = rows.where("{asn} in (a, b)") }
   tx.page<Relationship>(rows, "a, b", paging.page())
 }
