@@ -135,5 +135,33 @@ pub Migrations is db.Schema {
       "drop_rival_observation_index",
       "drop index concurrently if exists observation_by_study",
     ),
+
+    // The key that observations refer to can't have a `where`, so it stays a rival to
+    // probe_by_network. To rule it out, Postgres is told to expect many probes in a study and one
+    // in a network. That only works if it knows how many there are, hence the `analyze` below.
+    db.step(
+      "expect_many_probes_in_a_study",
+      "alter table probe alter study_id set (n_distinct = 10), alter asn set (n_distinct = -1)",
+    ),
+
+    // Nor may the statistics make a study's delete scan a table for each lookup, or plan each one
+    // afresh. So until its transaction ends, a lookup is planned once, by an index. A plan that was
+    // made while the tables were small is dropped, and JIT is off since it would run for each row.
+    db.step(
+      "plan_study_deletes",
+      """
+        create function plan_lookups_by_index() returns trigger language plpgsql as $$
+        begin
+          set local plan_cache_mode = force_generic_plan;
+          set local enable_seqscan = off;
+          set local jit = off;
+          analyze (skip_locked) probe (study_id, asn);
+          discard plans;
+          return null;
+        end $$;
+        create trigger plan_lookups_by_index before delete on study
+          execute function plan_lookups_by_index()
+        """,
+    ),
   ]
 }
