@@ -32,8 +32,11 @@ def count(token, path):
 
 def it_goes_and_the_other_study_stays(ann):
     small, large = add_small_then_large(ann)
+    delete(add_researcher("bo"), large, status=404)
+    call(ann, large)
     delete(ann, large)
     call(ann, large, status=404)
+    delete(ann, large, status=404)
 
     assert count(ann, f"{small}/networks") == 1_000
     assert count(ann, f"{small}/relationships") == 5_979
@@ -48,27 +51,15 @@ def it_goes_from_beside_larger_ones(ann):
     delete(ann, add_ladder(ann, 13_000))
 
 
-def its_probe_goes_too(ann):
+def it_goes_with_a_probe_and_without_a_network(ann):
     _, large = add_small_then_large(ann)
     probe = call(ann, f"{large}/probes", {"name": "probe", "asn": 1}, 201)["token"]
     call(probe, f"{large}/observations", {"path": [1, 2]}, 201)
-    delete(ann, large)
-    call(probe, f"{large}/observations", {"path": [1, 2]}, 401)
-
-
-def one_network_goes_first(ann):
-    _, large = add_small_then_large(ann)
     delete(ann, f"{large}/networks/80000")
     assert len(call(ann, f"{large}/relationships?asn=79999")["items"]) == 6
-    delete(ann, large)
 
-
-def only_its_author_deletes_it(ann):
-    _, large = add_small_then_large(ann)
-    delete(add_researcher("bo"), large, status=404)
-    call(ann, large)
     delete(ann, large)
-    delete(ann, large, status=404)
+    call(probe, f"{large}/observations", {"path": [1, 2]}, 401)
 
 
 def its_detours_are_listed(ann):
@@ -87,9 +78,7 @@ def its_detours_are_listed(ann):
 for case in [
     it_goes_and_the_other_study_stays,
     it_goes_from_beside_larger_ones,
-    its_probe_goes_too,
-    one_network_goes_first,
-    only_its_author_deletes_it,
+    it_goes_with_a_probe_and_without_a_network,
     its_detours_are_listed,
 ]:
     print(case.__name__, flush=True)
