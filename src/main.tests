@@ -468,6 +468,22 @@ test "a report that races its probe's deletion leaves nothing behind" {
   })
 }
 
+test "studies that are deleted at once both go, while a probe reports to a third" {
+  with_server(() => {
+    ann = add_researcher("ann")
+    added = List.filled_by(3, _ => add_chile(ann))
+    hosts = List.filled_by(3, i => add_probe(ann, added[i], 3, "probe {i}"))
+    statuses = tasks.map_index(3, i => {
+      if i < 2 { return ann.delete(added[i]).status() }
+      observe(hosts[i], added[i], [3, 1]).status()
+    })
+
+    expect statuses == [204, 204, 201]
+    expect test_db.rows("select id from probe").size == 1
+    expect ann.get("{added[2]}/relationships").int_at("items.size") == 5
+  })
+}
+
 test "a retry doesn't report a path twice, even if a reply is lost" {
   with_server(() => {
     ann = add_researcher("ann")

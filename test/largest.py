@@ -1,10 +1,10 @@
 #!/usr/bin/env python3
-"""Fills a study to its quotas, in the shape of the internet, and asks the built program about it."""
+"""Fills a study to its quotas, in the shape of the internet, asks about it, and deletes it."""
 import random
 
-from service import add_study, call, enter, network, new_service, sql
+from service import TABLES, add_study, call, enter, network, new_service, sql
 
-NETWORKS, RELATIONSHIPS, OBSERVATIONS = 100_000, 1_000_000, 100_000
+NETWORKS, RELATIONSHIPS, PROBES, OBSERVATIONS = 100_000, 1_000_000, 10_000, 100_000
 CORE, TRANSIT = 20, 10_000
 
 
@@ -63,6 +63,14 @@ def run(token):
     assert call(token, f"{study}/detours", status=422)["code"] == "too_large"
     assert call(token, f"{study}/peering-preview/99800/100000", status=422)["code"] == "too_large"
     assert call(token, f"{study}/routes/99800/100000")["abroad"] == []
+
+    # With its quota of probes too, it's deleted at the first try.
+    sql(f"""
+        insert into probe (study_id, asn, name, token_hash)
+        select id, n, 'probe', int4send(n) from study, generate_series(2, {PROBES}) n""")
+    expect_over_quota(token, f"{study}/probes", {"name": "probe", "asn": 1})
+    call(token, study, status=204, method="DELETE")
+    assert all(sql(f"select count(*) from {table}") == "0" for table in TABLES)
 
 
 with new_service() as ann:
