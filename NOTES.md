@@ -13,6 +13,9 @@ None.
 5. A preview changes nothing, and says just what would happen if the agreement were entered.
 6. Two networks have at most one relationship, and none has one with itself.
 7. Nobody else sees or changes my study. My probes can only add paths that start where they are.
+8. I can delete any study that the quotas let me enter, at the first try. That takes about as long as
+   on an empty database, whatever else is stored and however lately the study was entered.
+9. A deleted study goes whole, and no other study loses anything.
 
 ## Other rules
 - A route through a peer beats one through a provider. Next the shorter route wins, and then the

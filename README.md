@@ -14,7 +14,9 @@ database:
     stet run
 
 `stet release` builds a program that runs on the Postgres that DATABASE_URL names, and reads HOST
-and PORT too.
+and PORT too. It brings an older build's database up to date as it starts. Stop the older copies
+first: those from before the indexes on `relationship` were made partial can't enter relationships
+afterward, and won't start again.
 
 In a shell with the same ADMIN_TOKEN, enter two Chilean networks that share a provider in the US:
 
@@ -90,9 +92,11 @@ src/surveys.stet):
 **Only tested,** against a separate model on made-up studies, through the real server and database:
 building that graph from the stored rows, marking the foreign networks, turning paths back into AS
 numbers, counting and listing detours and their reasons, previews, and verdicts. Example tests cover
-paging, who may call what, and requests that race. test/largest.py fills a study to its quotas of
-networks, relationships and observations. With 500 domestic networks among 100,000, its detours
-take about 0.3 s.
+paging, who may call what, and requests that race. test/largest.py fills a study to all of its
+quotas. With 500 domestic networks among 100,000, its detours take about 0.3 s, and deleting it about
+3 s. test/ladders.py and test/histories.py enter large studies that Postgres has no statistics of
+yet, after given and drawn histories. They expect their detours and their deletion within 10 s, and
+that a study goes whole and alone.
 
 **Checked at run time:** the database refuses a second relationship for a pair, or one from a network
 to itself. A preview is a read-only route, so the compiler doesn't let it save anything.

@@ -41,5 +41,5 @@ fn show_study(author: Author, edit tx: Tx) -> Study {
   row.required(tx.one<Study>("select * from {author.study()}"))
 }
 
-// Everything in the study goes with it.
+// Everything in the study goes with it. The indexes and a trigger in database.stet keep that quick.
 fn delete_study(author: Author, edit tx: Tx) { tx.must_change("delete from {author.study()}") }
