@@ -568,14 +568,22 @@ fn set_up_researcher(name: Str) -> Customer {
     _ = researcher.get("{list}?after={researcher.get("{list}?limit=1").text_at("next")}")
   }
 
-  Customer { people: [researcher, probe], refused: [(probe, "GET DELETE /studies/*")] }
+  Customer {
+    people: [researcher, probe],
+    staff: [admin()],
+    staff_only: ["/researchers/*"],
+    refused: [
+      (probe, "/studies/* except /studies/:study/observations"),
+      (probe, "GET DELETE /studies/*"),
+      (admin(), "/studies/*"),
+    ],
+    never_changes: [([researcher, probe], "select researcher::text from researcher order by id")],
+  }
 }
 
 // This finds each route by itself, including any that are added later, and fails if one researcher
-// or their probe can see or change another's study.
+// or their probe can see or change another's study, or use a route of the admin's.
 test "each route keeps researchers apart" {
   set_time_limit(5m)
-  access_test.run(with_server, set_up_researcher, [
-    :untested("/researchers/*"),  // Only the admin can call these.
-  ])
+  access_test.run(with_server, set_up_researcher, read_rows: test_db.rows)
 }
