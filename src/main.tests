@@ -7,6 +7,7 @@ import server/access_test { Customer }
 import server/db { Schema }
 import server/scenarios { anonymous }
 import server/test_db
+import server/two_worlds
 import ./clients {
   add_chile, add_probe, add_researcher, add_study, admin, admin_token, observe, put_networks,
   put_relationships, with_token,
@@ -586,4 +587,26 @@ fn set_up_researcher(name: Str) -> Customer {
 test "each route keeps researchers apart" {
   set_time_limit(5m)
   access_test.run(with_server, set_up_researcher, read_rows: test_db.rows)
+}
+
+// The test above knows a leak by a name or a number. This one would also notice a count, an order
+// or a refusal. Both studies have the same AS numbers, so a statement that mixed them would show.
+test "nobody else can tell what a researcher has entered, not even their own probe" {
+  set_time_limit(5m)
+  two_worlds.run(with_server, worlds => {
+    (ann, bo) = (add_researcher("ann"), add_researcher("bo"))
+    (hers, his) = (add_chile(ann), add_chile(bo))
+    (her_probe, his_probe) = (add_probe(ann, hers, 3, "hers"), add_probe(bo, his, 3, "his"))
+    _ = worlds.secretly(owner: ann, outsiders: [bo, his_probe, her_probe, admin()], () => {
+      _ = put_networks(ann, hers, ["6 CL", "20 CL"])
+      put_relationships(ann, hers, ["1 peer_of 2", "6 provider_of 5", "10 provider_of 6"])
+    })
+
+    for study in [hers, his] {
+      for probe in [her_probe, his_probe] { _ = observe(probe, study, [3, 1, 2, 6]) }
+      _ = put_relationships(bo, study, ["6 peer_of 1"])
+      _ = bo.post("{study}/probes", `{"name":"lost","asn":6}`)
+      worlds.also_get(["{study}/routes/5/6", "{study}/routes/3/4", "{study}/peering-preview/1/2"])
+    }
+  })
 }
