@@ -179,6 +179,8 @@ pub fn Probe.count_observations(self, edit tx: Tx) -> Int {
 }
 
 pub fn Probe.add_observation<R: Row>(self, path: [Asn]) -> sql.Statement<sql.Returning<R>> {
+  proved require path.first() == @asn
+
   """
     insert into {Observations.writable(@tenant)} (probe_id, path)
     values ({@id}, {path}::bigint[]) returning *

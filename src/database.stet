@@ -1,5 +1,6 @@
 // The tables. Every statement in the program is checked against them.
 import server/db
+import server/db_rules
 import server/idempotency_sql
 
 pub type Migrations {}
@@ -163,5 +164,19 @@ pub Migrations is db.Schema {
           execute function plan_lookups_by_index()
         """,
     ),
+
+    // A probe's paths start where it is. A foreign key would need another rival index, and
+    // `db_rules.always` would run for each row of a study's delete. These three do neither.
+    db_rules.on_insert(
+      "path_starts_at_its_probe",
+      "observation",
+      "new.path[1] = (select asn from probe where id = new.probe_id)",
+    ),
+    db_rules.on_update(
+      "observation_is_final",
+      "observation",
+      "new.probe_id = old.probe_id and new.path = old.path",
+    ),
+    db_rules.on_update("probe_stays_put", "probe", "new.asn = old.asn"),
   ]
 }

@@ -421,6 +421,34 @@ test "a probe reports a path from its own network, and a repeated hop counts onc
   })
 }
 
+test "the database itself keeps each path starting where its probe is" {
+  with_server(() => {
+    ann = add_researcher("ann")
+    study = add_chile(ann)
+    _ = observe(add_probe(ann, study, 3), study, [3, 1])
+    _ = add_probe(ann, study, 1, "other")
+    with db.Pool = db.new_pool(), db.Db = test_db.of_scene() {
+      expect outcome(() => insert_path([3, 10])) == "saved"
+      expect outcome(() => insert_path([1, 3])) == "it broke the rule path_starts_at_its_probe"
+      expect outcome(() => db.execute("update observation set path = array[1, 3]"))
+        == "it broke the rule observation_is_final"
+      expect outcome(() => db.execute("update observation set probe_id = 2"))
+        == "it broke the rule observation_is_final"
+      expect outcome(() => db.execute("update probe set asn = 1"))
+        == "it broke the rule probe_stays_put"
+    }
+  })
+}
+
+fn insert_path(path: [Int]) -> Int {
+  db.execute("insert into observation (study_id, probe_id, path) values (1, 1, {path}::bigint[])")
+}
+
+fn outcome(write: fn() -> Int fails error.Error) -> Text {
+  _ = write() catch e { return e.reason }
+  "saved"
+}
+
 test "only a study's own probes report to it, and only its author deletes a report" {
   with_server(() => {
     ann = add_researcher("ann")
