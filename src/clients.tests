@@ -67,3 +67,15 @@ pub fn add_probe(researcher: TestClient, study: Str, asn: Int, name: Str = "prob
 pub fn observe(probe: TestClient, study: Str, path: [Int]) -> Reply {
   probe.post("{study}/observations", "\{\"path\":{path}}")
 }
+
+// Follows `next` to the end of a list, and returns each item's JSON. `list` has its query already,
+// as in "/studies?limit=2".
+pub fn all_items(researcher: TestClient, list: Str) -> List<Text> {
+  var items = List<Text>(), reply = researcher.get(list)
+  loop {
+    expect reply.status() == 200
+    page = json.parse(reply.body)
+    for item in page.at("items").items() { items.push(item.json()) }
+    reply = researcher.get("{list}&after={page.at("next").opt_text() else return items}")
+  }
+}

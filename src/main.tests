@@ -1,5 +1,6 @@
 // These tests run the real server beside an empty database, on a simulated network and clock.
 import error
+import json
 import keys { FakeKeys }
 import sql
 import tasks
@@ -9,8 +10,8 @@ import server/scenarios { anonymous }
 import server/test_db
 import server/two_worlds
 import ./clients {
-  add_chile, add_probe, add_researcher, add_study, admin, admin_token, observe, put_networks,
-  put_relationships, with_token,
+  add_chile, add_probe, add_researcher, add_study, admin, admin_token, all_items, observe,
+  put_networks, put_relationships, with_token,
 }
 import ./model { Deal }
 import ./worlds
@@ -153,6 +154,64 @@ test "relationships come in pages, in order" {
     expect ann.get("{study}/relationships?after={first.text_at("next")}").body
       == `{"items":[{"a":10,"kind":"peer_of","b":20},{"a":20,"kind":"provider_of","b":2}]}`
   })
+}
+
+// This covers any rows that could ever be stored, as the compiler's check does for other tables.
+test "a unique index rules out a tie in the order of relationships' pages" {
+  with_server(() => {
+    // It has to cover every row, so it may only leave out the nulls of a column that has none.
+    unique_keys = test_db.rows("""
+      select array_to_string(array(
+        select pg_get_indexdef(indexrelid, n, true) from generate_series(1, indnkeyatts) n), ';')
+      from pg_index
+      where indrelid = 'relationship'::regclass and indisunique and indisvalid
+        and (indpred is null or pg_get_expr(indpred, indrelid) in (
+          select format('(%s IS NOT NULL)', attname) from pg_attribute
+          where attrelid = indrelid and attnotnull))
+      """)
+    ordered_by = relationships.page_order().keys.map(key => "{key.name}") + ["study_id"]
+    expect unique_keys.any(row => {
+      row[0] is some(columns) and columns.split(';').all(column => ordered_by.has(column))
+    })
+  })
+}
+
+test "no relationship is skipped or repeated, wherever a page ends" {
+  with_server(() => {
+    ann = add_researcher("ann")
+    (study, other) = (add_study(ann), add_study(ann))
+
+    // Every two are related, so many rows have the same a, b or kind. 10 comes before 9 as text.
+    asns = [1, 2, 9, 10, 4_294_967_295]
+    var rows = List<(Int, Text, Int)>()
+    for i, a in asns {
+      for j, b in asns {
+        if i != j and (i < j) == ((i + j) % 3 > 0) {
+          rows.push((a, if j % 2 == 0 { "peer_of" } else { "provider_of" }, b))
+        }
+      }
+    }
+
+    networks = asns.map(asn => "{asn} CL")
+    entered = rows.reversed().map(((a, kind, b)) => "{a} {kind} {b}")
+    for each_study in [study, other] {
+      _ = put_networks(ann, each_study, networks.map(text => text[..]))
+      _ = put_relationships(ann, each_study, entered.map(text => text[..]))
+    }
+
+    for limit in 1..=rows.size + 1 {
+      list = "{study}/relationships?limit={limit}"
+      expect all_items(ann, list) == rows.map(as_listed)
+      for asn in asns {
+        expect all_items(ann, "{list}&asn={asn}")
+          == rows.filter(((a, _, b)) => a == asn or b == asn).map(as_listed)
+      }
+    }
+  })
+}
+
+fn as_listed(row: (Int, Text, Int)) -> Text {
+  json.object().int("a", row.0).text("kind", row.1).int("b", row.2).finish()
 }
 
 test "one bad relationship refuses the whole batch" {

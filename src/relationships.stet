@@ -30,8 +30,7 @@ pub Relationship is Row
 
 data Batch is Json { relationships: List<Relationship> }
 
-// `a > 0` is true of them all, but no index serves without it (see database.stet). No two have the
-// same a and b.
+// `a > 0` is true of them all, but no index serves without it (see database.stet).
 fn whole_study(author: Author) -> sql.Rows<Relationship> {
   "select a, kind, b from {author.relationships()} where a > 0"
 }
@@ -68,6 +67,10 @@ fn put_relationships(author: Author, edit tx: Tx, batch: Batch) {
   }
 }
 
+// No two may tie in this order. The compiler can't see that from a partial index, so a test asks
+// Postgres.
+pub fn page_order() -> sql.Order<Relationship> { "a, b" }
+
 data Filter is http.Query { asn: Asn? = none }
 
 fn list_relationships(
@@ -78,7 +81,7 @@ fn list_relationships(
 ) -> Page<Relationship> {
   var rows = whole_study(author)
   if filter.asn is some(asn) { rows = rows.where("{asn} in (a, b)") }
-  tx.page<Relationship>(rows, "a, b", paging.page())
+  tx.page<Relationship>(rows, page_order(), paging.page())
 }
 
 fn delete_relationship(author: Author, edit tx: Tx, a: Asn, b: Asn) {
