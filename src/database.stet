@@ -1,6 +1,5 @@
 // The tables. Every statement in the program is checked against them.
 import server/db
-import server/db_rules
 import server/idempotency_sql
 
 pub type Migrations {}
@@ -165,18 +164,29 @@ pub Migrations is db.Schema {
         """,
     ),
 
-    // A probe's paths start where it is. A foreign key would need another rival index, and
-    // `db_rules.always` would run for each row of a study's delete. These three do neither.
-    db_rules.on_insert(
-      "path_starts_at_its_probe",
-      "observation",
-      "new.path[1] = (select asn from probe where id = new.probe_id)",
+    // A probe's paths start where it is, and it never moves. A foreign key would need another rival
+    // index, and server/db_rules would lock a row for each probe in a study's delete.
+    db.step(
+      "start_paths_at_their_probes",
+      """
+        create function refuse_row() returns trigger language plpgsql as $$
+        begin
+          raise check_violation using constraint = tg_name;
+        end $$;
+        create trigger probe_stays_put after update on probe
+          for each row when (new.asn <> old.asn) execute function refuse_row();
+
+        create function check_path_start() returns trigger language plpgsql
+        set enable_seqscan = off as $$
+        begin
+          if (new.path[1] = (select asn from probe where id = new.probe_id)) is not true then
+            raise check_violation using constraint = tg_name;
+          end if;
+          return null;
+        end $$;
+        create trigger path_starts_at_its_probe after insert or update on observation
+          for each row execute function check_path_start()
+        """,
     ),
-    db_rules.on_update(
-      "observation_is_final",
-      "observation",
-      "new.probe_id = old.probe_id and new.path = old.path",
-    ),
-    db_rules.on_update("probe_stays_put", "probe", "new.asn = old.asn"),
   ]
 }

@@ -488,13 +488,12 @@ test "the database itself keeps each path starting where its probe is" {
     _ = add_probe(ann, study, 1, "other")
     with db.Pool = db.new_pool(), db.Db = test_db.of_scene() {
       expect outcome(() => insert_path([3, 10])) == "saved"
-      expect outcome(() => insert_path([1, 3])) == "it broke the rule path_starts_at_its_probe"
+      expect outcome(() => insert_path([1, 3])) == "path_starts_at_its_probe"
       expect outcome(() => db.execute("update observation set path = array[1, 3]"))
-        == "it broke the rule observation_is_final"
+        == "path_starts_at_its_probe"
       expect outcome(() => db.execute("update observation set probe_id = 2"))
-        == "it broke the rule observation_is_final"
-      expect outcome(() => db.execute("update probe set asn = 1"))
-        == "it broke the rule probe_stays_put"
+        == "path_starts_at_its_probe"
+      expect outcome(() => db.execute("update probe set asn = 1")) == "probe_stays_put"
     }
   })
 }
@@ -503,8 +502,12 @@ fn insert_path(path: [Int]) -> Int {
   db.execute("insert into observation (study_id, probe_id, path) values (1, 1, {path}::bigint[])")
 }
 
+// Returns the name of the constraint that refused the write, if one did.
 fn outcome(write: fn() -> Int fails error.Error) -> Text {
-  _ = write() catch e { return e.reason }
+  _ = write() catch e {
+    return if e.cause is :constraint(name) { "{name}" } else { e.reason }
+  }
+
   "saved"
 }
 
