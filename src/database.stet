@@ -147,6 +147,7 @@ pub Migrations is db.Schema {
     // Nor may the statistics make a study's delete scan a table for each lookup, or plan each one
     // afresh. So until its transaction ends, a lookup is planned once, by an index. A plan that was
     // made while the tables were small is dropped, and JIT is off since it would run for each row.
+    // test/plans.py has a history that needs each of these lines, and each n_distinct above.
     db.step(
       "plan_study_deletes",
       """
