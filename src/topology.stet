@@ -20,6 +20,28 @@ pub type Topology {
   pub readonly graph: Graph,
   numbers: Map<Int, Size>,
 }
+  claim @graph.size() == @networks.size and is_in_order(@networks)
+  claim every number, network in @networks { @numbers.get(network.asn) == number }
+  claim every asn, number in @numbers { number < @networks.size and @networks[number].asn == asn }
+
+pub spec fn is_in_order(networks: [Network]) -> Bool {
+  every i in 0..networks.size {
+    every j in 0..i { networks[j].asn < networks[i].asn }
+  }
+}
+
+// Two of the networks have a link exactly when that relationship is among the rows.
+pub spec fn has_links_of(links: [Link], networks: [Network], rows: [Relationship]) -> Bool {
+  every link: Link {
+    if link.a < networks.size and link.b < networks.size {
+      links.has(link) == rows.has(Relationship {
+        a: networks[link.a].asn,
+        kind: link.kind,
+        b: networks[link.b].asn,
+      })
+    }
+  }
+}
 
 // Leaves out each relationship that doesn't have both of its ends among `networks`.
 pub fn Topology.new(
@@ -27,11 +49,24 @@ pub fn Topology.new(
   take networks: List<Network>,
   relationships: [Relationship],
 ) -> Topology {
+  claim result.home == home and is_permutation(result.networks, old networks)
+  claim has_links_of(result.graph.links, result.networks, relationships)
+
   networks.sort_by(network => network.asn)
   var numbers = Map<Int, Size>(), graph = Graph(networks.size)
-  for number, network in networks { numbers[network.asn] = number }
+  for number, network in networks {
+    invariant is_in_order(networks[..number])
+    invariant every done in 0..number { numbers.get(networks[done].asn) == done }
+    invariant every asn, done in numbers { done < number and networks[done].asn == asn }
 
-  for relationship in relationships {
+    if number > 0 and networks[number - 1].asn == network.asn { panic("a network has one row") }
+    numbers[network.asn] = number
+  }
+
+  for at, relationship in relationships {
+    invariant graph.size() == networks.size
+    invariant has_links_of(graph.links, networks, relationships[..at])
+
     if numbers.get(relationship.a) is some(a) and numbers.get(relationship.b) is some(b) {
       graph.add(Link { a, kind: relationship.kind, b })
     }
@@ -40,7 +75,15 @@ pub fn Topology.new(
   Topology { home, networks, graph, numbers }
 }
 
-pub fn Topology.number_of(self, asn: Int) -> Size? { @numbers.get(asn) }
+pub fn Topology.number_of(self, asn: Int) -> Size? {
+  claim if result is some(number) {
+    number < @networks.size and @networks[number].asn == asn
+  } else {
+    every network in @networks { network.asn != asn }
+  }
+
+  @numbers.get(asn)
+}
 
 // Refuses at once a question that would otherwise keep a core busy until its time ran out.
 pub fn Topology.check_effort(self, destinations: Size) {
@@ -56,10 +99,15 @@ pub fn Topology.check_effort(self, destinations: Size) {
 
 // Says for each network whether it's in another country.
 pub fn Topology.foreign_flags(self) -> List<Bool> {
+  claim result.size == @networks.size
+  claim every number, network in @networks { result[number] == (network.country != @home) }
+
   @networks.map(network => network.country != @home)
 }
 
 pub fn Topology.domestic(self) -> List<Size> {
+  claim result == range_list(0, @networks.size).filter(number => @networks[number].country == @home)
+
   var found = List<Size>()
   for number, network in @networks {
     if network.country == @home { found.push(number) }
@@ -90,6 +138,13 @@ pub fn Topology.describe(self, routes: Routes, from: Size) -> Prediction {
 // Lists the foreign countries between a path's two ends, in the order that it first enters them.
 // A network that the study lacks has no known country.
 pub fn Topology.countries_abroad(self, path: [Asn]) -> List<Country> {
+  claim every country: Country {
+    result.has(country)
+      == (country != @home and any at in 1..path.size - 1 {
+        @number_of(path[at]) is some(number) and @networks[number].country == country
+      })
+  }
+
   var countries = List<Country>()
   for at in 1..path.size - 1 {
     country = @networks[@number_of(path[at]) else continue].country
