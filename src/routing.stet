@@ -70,6 +70,9 @@ type Search { best: List<Route?>, levels: List<List<Size>> }
       route.hops < @levels.size and @levels[route.hops].has(network)
     }
   }
+  // No network is listed twice, and no level is empty, so the search has to end.
+  claim @levels.sum(level => level.size) == @best.count(found => found is not none)
+  claim every level in @levels { level.size > 0 }
 
 // Every network has announced its route to the kinds of neighbor before `via`, and so has each
 // whose route is shorter than `hops` to `via`. No route is any further along than that allows.
@@ -110,6 +113,8 @@ pub type Routes { graph: read Graph, pub readonly destination: Size, search: Sea
 // Takes time in proportion to the size of the graph.
 pub fn routes_to(graph: Graph, destination: Size) -> Routes {
   require destination < graph.size()
+  claim never panics
+  claim terminates
   claim result.destination == destination and identical(result.graph, graph)
 
   var best: List<Route?> = List.filled(graph.size(), none)
@@ -132,8 +137,10 @@ fn Search.spread(edit self, graph: Graph, destination: Size, via: Via) {
 
   var hops: Size = 0
   while hops < @levels.size {
+    decreases @best.size - hops
     invariant has_reached(graph.links, @best, via, hops)
 
+    prove @levels.size <= @levels.sum(level => level.size) <= @best.size
     spec before = @best
     level = copy @levels[hops]
     for at, network in level {
@@ -169,12 +176,20 @@ fn Search.announce(edit self, graph: Graph, destination: Size, network: Size, vi
       and is_sound(graph.links, destination, @best)
     invariant every done in listeners[..at] { is_as_good(@best[done], via, offer.hops, network) }
 
+    prove if @best[listener] is none {
+      @levels.size <= @levels.sum(level => level.size) < @best.size
+    }
+
     @consider(listener, offer)
   }
 }
 
 fn Search.consider(edit self, network: Size, offer: Route) {
   proved require network < @best.size and offer.hops <= @levels.size
+  proved require if @best[network] is none {
+    @levels.size < @best.size and every level in @levels { level.size < @best.size }
+  }
+
   proved require if @best[network] is some(held) and offer.beats(held) { held.hops == offer.hops }
   claim @best
     == if old @best[network] is some(held) and not offer.beats(held) {
@@ -233,6 +248,8 @@ spec fn follows(best: [Route?], path: [Size]) -> Bool {
 // Returns the networks from `source` to the destination, with both ends.
 pub fn Routes.path(self, source: Size) -> List<Size>? {
   require source < @size()
+  claim never panics
+  claim terminates
   claim (result is none) == (@from(source) is none)
   claim if result is some(path) {
     path.first() == source and path.last() == @destination and follows(@search.best, path)
@@ -251,8 +268,10 @@ pub fn Routes.path(self, source: Size) -> List<Size>? {
 
   var route = try @from(source), path: List<Size> = [source]
   spec hops = route.hops
+  prove hops < @search.levels.size
   while route.hops > 0 {
     decreases route.hops
+    invariant path.size <= @search.levels.size
     invariant path.size + route.hops == hops + 1 and path.size > 0 and path[0] == source
     invariant every i, network in path {
       network < @size()
@@ -269,6 +288,17 @@ pub fn Routes.path(self, source: Size) -> List<Size>? {
   }
 
   path
+}
+
+// The path that's predicted, for claims about many destinations.
+pub fn path_between(graph: Graph, from: Size, to: Size) -> List<Size>? {
+  claim never panics
+  claim terminates
+  claim if result is some(path) {
+    every network in path { network < graph.size() }
+  }
+
+  if from < graph.size() and to < graph.size() { routes_to(graph, to).path(from) } else { none }
 }
 
 // Says for each network whether its path includes a marked one, without following every path.
@@ -330,4 +360,19 @@ pub proof fn no_path_is_overlooked(routes: Routes, path: [Size]) {
     and if only_descends(routes.graph.links, path, from: 0) { route.via == :customer }
 
   if path.size > 1 { no_path_is_overlooked(routes, path[1..]) }
+}
+
+// Whether a path is allowed depends only on the kinds of its steps.
+pub proof fn alike_by_steps(links: [Link], path: [Size], other_links: [Link], other: [Size]) {
+  require path.size == other.size and every i in 1..path.size {
+    every via: Via {
+      is_step(links, path[i - 1], via, path[i]) == is_step(other_links, other[i - 1], via, other[i])
+    }
+  }
+
+  claim every from in 0..=path.size {
+    only_descends(links, path, from) == only_descends(other_links, other, from)
+  }
+
+  claim climbs_crosses_descends(links, path) == climbs_crosses_descends(other_links, other)
 }

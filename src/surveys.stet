@@ -1,6 +1,6 @@
 // Goes through all the domestic pairs. A pair has a direction, since the way back may be another.
 import json { Json }
-import ./graph { Graph, Link }
+import ./graph { Graph }
 import ./routing { Routes }
 import ./terms { Asn, Country }
 import ./topology { Prediction, Topology }
@@ -126,6 +126,8 @@ fn without_foreign_links(whole: Graph, is_foreign: [Bool]) -> Graph {
 }
 
 fn explain(study: Topology, routes: Routes, at_home: Routes, from: Size) -> Detour {
+  proved require study.gives(routes)
+
   predicted = study.describe(routes, from)
   Detour {
     from: predicted.from,
@@ -172,11 +174,11 @@ pub fn preview(study: Topology, a: Size, b: Size, window: Window) -> Preview {
   (domestic, is_foreign) = (study.domestic(), study.foreign_flags())
   study.check_effort(2 * domestic.size)
 
-  var agreed = copy study.graph, preview = Preview {}, pager = Pager(window)
-  agreed.add(Link { a, kind: :peer_of, b })
+  agreed = study.with_peering(a, b)
+  var preview = Preview {}, pager = Pager(window)
   for to in domestic {
     (routes_before, routes_after) =
-      (routing.routes_to(study.graph, to), routing.routes_to(agreed, to))
+      (routing.routes_to(study.graph, to), routing.routes_to(agreed.graph, to))
     (before, after) = (fates(routes_before, is_foreign), fates(routes_after, is_foreign))
     for from in domestic {
       if from == to { continue }
@@ -194,7 +196,7 @@ pub fn preview(study: Topology, a: Size, b: Size, window: Window) -> Preview {
         preview.items.push(Change {
           effect,
           before: study.describe(routes_before, from),
-          after: study.describe(routes_after, from),
+          after: agreed.describe(routes_after, from),
         })
       }
     }

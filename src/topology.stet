@@ -1,10 +1,12 @@
 // A study's networks in memory: the graph that routing works on, and who each of its numbers is.
+part proofs/paths
+
 import error
 import json { Json }
 import sql { Row }
-import ./graph { Graph, Link, Via }
+import ./graph { Graph, Link, Via, is_step }
 import ./relationships { Relationship }
-import ./routing { Routes }
+import ./routing { Routes, climbs_crosses_descends, only_descends }
 import ./terms { Asn, Country }
 
 // The most destinations times networks and links that one request may search.
@@ -85,6 +87,16 @@ pub fn Topology.number_of(self, asn: Int) -> Size? {
   @numbers.get(asn)
 }
 
+// The study as it would be if a and b were peers.
+pub fn Topology.with_peering(self, a: Size, b: Size) -> Topology {
+  claim result.home == @home and result.networks == @networks
+  claim result.graph.links == @graph.links + [Link { a, kind: :peer_of, b }]
+
+  var agreed = copy @graph
+  agreed.add(Link { a, kind: :peer_of, b })
+  Topology { ..self, graph: agreed }
+}
+
 // Refuses at once a question that would otherwise keep a core busy until its time ran out.
 pub fn Topology.check_effort(self, destinations: Size) {
   size = @networks.size + @graph.links.size
@@ -120,11 +132,63 @@ pub fn Topology.domestic(self) -> List<Size> {
 pub data Prediction { from: Asn, to: Asn, via: Via?, path: List<Asn>?, abroad: List<Country> }
 pub Prediction is Json { writes_null = true }
 
+// The predicted path between two networks, all by their AS numbers.
+pub spec fn Topology.path(self, from: Int, to: Int) -> [Asn]? {
+  if @number_of(from) is some(source)
+      and @number_of(to) is some(destination)
+      and routing.path_between(@graph, source, destination) is some(numbers) {
+    numbers.map(number => @networks[number].asn)
+  } else {
+    none
+  }
+}
+
+pub spec fn Topology.predicts(self, prediction: Prediction) -> Bool {
+  prediction.path == @path(prediction.from, prediction.to)
+    and if prediction.path is some(path) and path.size > 1 {
+      @are_abroad(prediction.abroad, path)
+        and prediction.via is some(via)
+        and @has_step(path[0], via, path[1])
+    } else {
+      prediction.abroad.is_empty() and prediction.via is none
+    }
+}
+
+// Whether `to` is a customer, a peer or a provider of `from`, by their AS numbers.
+pub spec fn Topology.has_step(self, from: Int, via: Via, to: Int) -> Bool {
+  @number_of(from) is some(source)
+    and @number_of(to) is some(neighbor)
+    and is_step(@graph.links, source, via, neighbor)
+}
+
+// Whether these are just the foreign countries that the path's inner networks are in.
+pub spec fn Topology.are_abroad(self, countries: [Country], path: [Asn]) -> Bool {
+  every country: Country {
+    countries.has(country)
+      == (country != @home and any at in 1..path.size - 1 {
+        @number_of(path[at]) is some(number) and @networks[number].country == country
+      })
+  }
+}
+
+// Whether these are the routes that the study's own graph gives.
+pub spec fn Topology.gives(self, routes: Routes) -> Bool {
+  routes.destination < @networks.size
+    and identical(routes, routing.routes_to(@graph, routes.destination))
+}
+
 pub fn Topology.predict(self, from: Size, to: Size) -> Prediction {
+  claim result.from == @networks[from].asn and result.to == @networks[to].asn
+  claim @predicts(result)
+
   @describe(routing.routes_to(@graph, to), from)
 }
 
 pub fn Topology.describe(self, routes: Routes, from: Size) -> Prediction {
+  proved require @gives(routes)
+  claim result.from == @networks[from].asn and result.to == @networks[routes.destination].asn
+  claim @predicts(result)
+
   path = routes.path(from)?.map(number => @networks[number].asn)
   Prediction {
     from: @networks[from].asn,
@@ -138,12 +202,7 @@ pub fn Topology.describe(self, routes: Routes, from: Size) -> Prediction {
 // Lists the foreign countries between a path's two ends, in the order that it first enters them.
 // A network that the study lacks has no known country.
 pub fn Topology.countries_abroad(self, path: [Asn]) -> List<Country> {
-  claim every country: Country {
-    result.has(country)
-      == (country != @home and any at in 1..path.size - 1 {
-        @number_of(path[at]) is some(number) and @networks[number].country == country
-      })
-  }
+  claim @are_abroad(result, path)
 
   var countries = List<Country>()
   for at in 1..path.size - 1 {
