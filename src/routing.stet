@@ -1,5 +1,7 @@
 // Works out every network's preferred route to one destination. As in BGP, a network chooses among
 // the routes that its neighbors have chosen and are willing to share.
+part proofs/parts
+
 import ./graph { Graph, Link, Via, is_step }
 
 // `next` is the neighbor that gets the traffic. The destination's own route has no hops, and counts

@@ -45,7 +45,14 @@ pub spec fn has_links_of(links: [Link], networks: [Network], rows: [Relationship
   }
 }
 
-// Leaves out each relationship that doesn't have both of its ends among `networks`.
+pub spec fn Topology.has_providers_in(self, rows: [Relationship]) -> Bool {
+  every row in rows {
+    if row.kind == :provider_of and @number_of(row.b) is not none { @number_of(row.a) is not none }
+  }
+}
+
+// Leaves out each relationship that doesn't have both of its ends among `networks`. Those have to
+// include their own providers, or a prediction could be wrong.
 pub fn Topology.new(
   home: Country,
   take networks: List<Network>,
@@ -53,6 +60,7 @@ pub fn Topology.new(
 ) -> Topology {
   claim result.home == home and is_permutation(result.networks, old networks)
   claim has_links_of(result.graph.links, result.networks, relationships)
+  claim result.has_providers_in(relationships)
 
   networks.sort_by(network => network.asn)
   var numbers = Map<Int, Size>(), graph = Graph(networks.size)
@@ -69,8 +77,11 @@ pub fn Topology.new(
     invariant graph.size() == networks.size
     invariant has_links_of(graph.links, networks, relationships[..at])
 
-    if numbers.get(relationship.a) is some(a) and numbers.get(relationship.b) is some(b) {
+    b = numbers.get(relationship.b) else continue
+    if numbers.get(relationship.a) is some(a) {
       graph.add(Link { a, kind: relationship.kind, b })
+    } else if relationship.kind == :provider_of {
+      panic("a network's providers are loaded with it")
     }
   }
 

@@ -45,6 +45,67 @@ pub proof fn no_path_is_missed(study: Topology, rows: [Relationship], path: [Asn
   steps_are_the_rows(study, rows)
 }
 
+// What's loaded for a question is enough. Say that `loaded` has some of a study's networks, with
+// all of their providers, and was given each row whose b is one of them. Then it predicts the same
+// path between any two of them as the whole study would.
+pub proof fn loading_a_part_is_enough(
+  loaded: Topology,
+  loaded_rows: [Relationship],
+  whole: Topology,
+  rows: [Relationship],
+  from: Asn,
+  to: Asn,
+) {
+  require is_loaded_from(loaded, loaded_rows, whole, rows)
+  require loaded.number_of(from) is not none and loaded.number_of(to) is not none
+  claim loaded.path(from, to) == whole.path(from, to)
+
+  places = loaded.networks.map(network => whole.number_of(network.asn) else 0)
+  prove places.size == loaded.networks.size and every i, place in places {
+    place < whole.networks.size and whole.networks[place] == loaded.networks[i]
+  }
+
+  prove every link: Link {
+    if link.a < places.size and link.b < places.size {
+      loaded.graph.links.has(link)
+        == whole.graph.links.has(Link { a: places[link.a], kind: link.kind, b: places[link.b] })
+    }
+  }
+
+  prove every link in whole.graph.links {
+    if link.kind == :provider_of and places.has(link.b) { places.has(link.a) }
+  } by {
+    row = Relationship {
+      a: whole.networks[link.a].asn,
+      kind: link.kind,
+      b: whole.networks[link.b].asn,
+    }
+
+    prove loaded.number_of(row.b) is not none and rows.has(row) and loaded_rows.has(row)
+    prove loaded.number_of(row.a) is some(a) and places[a] == link.a
+  }
+
+  if loaded.number_of(from) is some(source) and loaded.number_of(to) is some(destination) {
+    prove routing.is_closed_part(loaded.graph, whole.graph, places)
+    routing.part_has_the_same_path(loaded.graph, whole.graph, places, source, destination)
+  }
+}
+
+pub spec fn is_loaded_from(
+  loaded: Topology,
+  loaded_rows: [Relationship],
+  whole: Topology,
+  rows: [Relationship],
+) -> Bool {
+  has_links_of(whole.graph.links, whole.networks, rows)
+    and has_links_of(loaded.graph.links, loaded.networks, loaded_rows)
+    and loaded.has_providers_in(loaded_rows)
+    and (every network in loaded.networks { whole.networks.has(network) })
+    and every row: Relationship {
+      if loaded.number_of(row.b) is not none { loaded_rows.has(row) == rows.has(row) }
+    }
+}
+
 proof fn steps_are_the_rows(study: Topology, rows: [Relationship]) {
   require has_links_of(study.graph.links, study.networks, rows)
   claim every from, source in study.networks {
