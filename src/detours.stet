@@ -6,7 +6,8 @@ import server/owned
 import server/verbs { Verbs }
 import ./access { Author }
 import ./loading
-import ./surveys { Detours, Preview, Window }
+import ./pairs { Window }
+import ./surveys { Detours, Preview }
 import ./terms { Asn }
 
 pub fn add_routes(edit router: http.Router<Text>) {
@@ -21,7 +22,7 @@ type Paging = owned.Wanted<100>
 fn window_of(paging: Paging) -> Window {
   wanted = paging.page()
   text = wanted.after else return Window { after: none, limit: wanted.limit }
-  after = surveys.parse_after(text) else fail error.bad_request("`after` isn't a page's `next`")
+  after = pairs.parse_after(text) else fail error.bad_request("`after` isn't a page's `next`")
   Window { after, limit: wanted.limit }
 }
 

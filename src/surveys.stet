@@ -1,6 +1,7 @@
-// Goes through all the domestic pairs. A pair has a direction, since the way back may be another.
+// Goes through all the domestic pairs.
 import json { Json }
 import ./graph { Graph }
+import ./pairs { Pager, Pair, Window }
 import ./routing { Routes }
 import ./terms { Asn, Country }
 import ./topology { Prediction, Topology }
@@ -41,41 +42,6 @@ fn Totals.count(edit self, fate: Fate) {
     :abroad => @abroad += 1
     :unreachable => @unreachable += 1
   }
-}
-
-// Pairs are listed by their destination and then their source, which is the order they're found in.
-pub data Pair { to: Asn, from: Asn }
-pub Pair is Ordered
-
-// One page of a list of pairs: the first `limit` that come after `after`.
-pub data Window { after: Pair?, limit: Int }
-
-type Pager { window: Window, room: Int, last: Pair? = none, has_more: Bool = false }
-
-fn Pager.new(window: Window) -> Pager { Pager { window, room: window.limit } }
-
-// Is given each pair of the list in turn, and says whether it's on the page.
-fn Pager.admits(edit self, pair: Pair) -> Bool {
-  if @window.after is some(after) and pair <= after { return false }
-  if @room == 0 {
-    @has_more = true
-    return false
-  }
-
-  @room -= 1
-  @last = pair
-  true
-}
-
-// Returns the `after` for the next page, if there is one.
-fn Pager.next(self) -> Text? {
-  last = try @last
-  if @has_more { "{last.from}-{last.to}" } else { none }
-}
-
-pub fn parse_after(text: Str) -> Pair? {
-  (from, to) = text.cut('-')
-  Pair { from: try Asn.of(try from.to_int()), to: try Asn.of(try (try to).to_int()) }
 }
 
 fn pair_of(study: Topology, from: Size, to: Size) -> Pair {
