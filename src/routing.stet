@@ -105,7 +105,7 @@ spec fn has_grown(before: [Route?], after: [Route?], via: Via, hops: Int) -> Boo
   }
 }
 
-pub type Routes { graph: read Graph, pub readonly destination: Size, search: Search }
+pub type Routes { pub readonly graph: read Graph, pub readonly destination: Size, search: Search }
   claim @search.best.size == @graph.size()
   claim is_sound(@graph.links, @destination, @search.best)
   claim every network in 0..@search.best.size {

@@ -108,8 +108,14 @@ pub fn Topology.with_peering(self, a: Size, b: Size) -> Topology {
   Topology { ..self, graph: agreed }
 }
 
+pub spec fn Topology.is_too_large(self, destinations: Int) -> Bool {
+  destinations * (@networks.size + @graph.links.size) > 3_000_000_000
+}
+
 // Refuses at once a question that would otherwise keep a core busy until its time ran out.
 pub fn Topology.check_effort(self, destinations: Size) {
+  claim fails == @is_too_large(destinations)
+
   size = @networks.size + @graph.links.size
   if destinations * size > max_effort {
     fail error.new(
