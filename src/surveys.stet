@@ -67,9 +67,14 @@ pub data Totals { at_home: Int = 0, abroad: Int = 0, unreachable: Int = 0 }
 pub Totals is Json
 
 pub spec fn Totals.are_of(self, study: Topology, pairs: [Pair]) -> Bool {
-  @at_home == pairs.count(pair => fate_of(study, pair) == :at_home)
-    and @abroad == pairs.count(pair => fate_of(study, pair) == :abroad)
-    and @unreachable == pairs.count(pair => fate_of(study, pair) == :unreachable)
+  @at_home == meeting(study, pairs, :at_home)
+    and @abroad == meeting(study, pairs, :abroad)
+    and @unreachable == meeting(study, pairs, :unreachable)
+}
+
+spec fn meeting(study: Topology, pairs: [Pair], fate: Fate) -> Int {
+  opaque
+  pairs.count(pair => fate_of(study, pair) == fate)
 }
 
 fn Totals.count(edit self, fate: Fate) {
@@ -158,6 +163,7 @@ pub fn detours(study: Topology, window: Window) -> Detours {
 
       proof one_more_source(study, domestic, at, to)
       if from == to { continue }
+      proof one_more_pair(study, study, seen, pair_at(study, from, to))
       spec seen += [pair_at(study, from, to)]
       totals.count(found[from])
       if found[from] == :abroad and pager.admits(pair_of(study, from, to)) { listed.push(from) }
@@ -253,19 +259,88 @@ pub data Preview {
 
 pub Preview is Json
 
+// Those whose fate is any different in the second study.
+spec fn changing(study: Topology, agreed: Topology, pairs: [Pair]) -> [Pair] {
+  pairs.filter(pair => fate_of(study, pair) != fate_of(agreed, pair))
+}
+
+spec fn changed_pairs(items: [Change]) -> [Pair] {
+  items.map(item => Pair { from: item.before.from, to: item.before.to })
+}
+
+spec fn has_effect(study: Topology, agreed: Topology, pair: Pair, effect: Effect) -> Bool {
+  (before, after) = (fate_of(study, pair), fate_of(agreed, pair))
+  match effect {
+    :brought_home => before == :abroad and after == :at_home
+    :sent_abroad => before == :at_home and after == :abroad
+    :newly_connected => before == :unreachable and after != :unreachable
+  }
+}
+
+spec fn affected(study: Topology, agreed: Topology, pairs: [Pair], effect: Effect) -> Int {
+  opaque
+  pairs.count(pair => has_effect(study, agreed, pair, effect))
+}
+
+spec fn Change.is_true(self, study: Topology, agreed: Topology) -> Bool {
+  opaque
+  study.predicts(@before)
+    and agreed.predicts(@after)
+    and @after.from == @before.from
+    and @after.to == @before.to
+    and has_effect(study, agreed, Pair { from: @before.from, to: @before.to }, @effect)
+}
+
+spec fn Preview.counts(self, study: Topology, agreed: Topology, pairs: [Pair]) -> Bool {
+  @before.are_of(study, pairs)
+    and @after.are_of(agreed, pairs)
+    and @brought_home == affected(study, agreed, pairs, :brought_home)
+    and @sent_abroad == affected(study, agreed, pairs, :sent_abroad)
+    and @newly_connected == affected(study, agreed, pairs, :newly_connected)
+}
+
 // Says what would become of the domestic pairs if a and b, who have no relationship, were peers.
 pub fn preview(study: Topology, a: Size, b: Size, window: Window) -> Preview {
+  spec pairs = domestic_pairs(study)
+  claim fails == study.is_too_large(2 * study.domestic().size)
+  claim if succeeds and study.with_peering(a, b) returns peered {
+    result.counts(study, peered, pairs)
+      and changed_pairs(result.items) == window.page_of(changing(study, peered, pairs))
+      and window.has_next(changing(study, peered, pairs), result.next)
+      and every item in result.items { item.is_true(study, peered) }
+  }
+
   (domestic, foreign) = (study.domestic(), study.foreign_flags())
   study.check_effort(2 * domestic.size)
 
   agreed = study.with_peering(a, b)
   var preview = Preview {}, pager = Pager(window)
-  for to in domestic {
+  spec var seen = List<Pair>()
+  for done, to in domestic {
+    invariant seen == pairs_among(study, domestic, domestic[..done])
+    invariant preview.counts(study, agreed, seen)
+    invariant pager.window == window and pager.offered == changing(study, agreed, seen)
+    invariant changed_pairs(preview.items) == window.page_of(pager.offered)
+    invariant every item in preview.items { item.is_true(study, agreed) }
+
     (routes_before, routes_after) =
       (routing.routes_to(study.graph, to), routing.routes_to(agreed.graph, to))
     (before, after) = (fates(study, routes_before, foreign), fates(agreed, routes_after, foreign))
-    for from in domestic {
+    for at, from in domestic {
+      invariant seen
+        == pairs_among(study, domestic, domestic[..done]) + pairs_to(study, domestic[..at], to)
+      invariant preview.counts(study, agreed, seen)
+      invariant pager.window == window and pager.offered == changing(study, agreed, seen)
+      invariant changed_pairs(preview.items) == window.page_of(pager.offered)
+      invariant every item in preview.items { item.is_true(study, agreed) }
+
+      proof one_more_source(study, domestic, at, to)
       if from == to { continue }
+      proof one_more_pair(study, agreed, seen, pair_at(study, from, to))
+      spec seen += [pair_at(study, from, to)]
+      proof a_new_link_disconnects_nobody(study, agreed, pair_at(study, from, to))
+      prove before[from] == fate_of(study, pair_at(study, from, to))
+      prove after[from] == fate_of(agreed, pair_at(study, from, to))
       preview.before.count(before[from])
       preview.after.count(after[from])
 

@@ -91,6 +91,43 @@ pub proof fn loading_a_part_is_enough(
   }
 }
 
+// A preview's second study predicts what the whole would once the peering was entered. `entered`
+// is that whole, and its rows are in any order.
+pub proof fn a_preview_is_as_if_entered(
+  loaded: Topology,
+  loaded_rows: [Relationship],
+  whole: Topology,
+  rows: [Relationship],
+  entered: Topology,
+  a: Size,
+  b: Size,
+  from: Asn,
+  to: Asn,
+) {
+  require is_loaded_from(loaded, loaded_rows, whole, rows)
+  require a < loaded.networks.size and b < loaded.networks.size
+
+  spec peering = Relationship {
+    a: loaded.networks[a].asn,
+    kind: :peer_of,
+    b: loaded.networks[b].asn,
+  }
+
+  require entered.networks == whole.networks
+  require has_links_of(entered.graph.links, entered.networks, rows + [peering])
+  require loaded.number_of(from) is not none and loaded.number_of(to) is not none
+
+  claim if loaded.with_peering(a, b) returns agreed {
+    agreed.path(from, to) == entered.path(from, to)
+  }
+
+  if loaded.with_peering(a, b) returns agreed {
+    prove every asn: Int { agreed.number_of(asn) == loaded.number_of(asn) }
+    prove has_links_of(agreed.graph.links, agreed.networks, loaded_rows + [peering])
+    loading_a_part_is_enough(agreed, loaded_rows + [peering], entered, rows + [peering], from, to)
+  }
+}
+
 pub spec fn is_loaded_from(
   loaded: Topology,
   loaded_rows: [Relationship],

@@ -82,6 +82,20 @@ proof fn one_more_source(study: Topology, sources: [Size], at: Int, to: Size) {
       + if sources[at] == to { [] } else { [pair_at(study, sources[at], to)] }
 }
 
+proof fn one_more_pair(study: Topology, agreed: Topology, seen: [Pair], pair: Pair) {
+  claim every fate: Fate {
+    meeting(study, seen + [pair], fate)
+        == meeting(study, seen, fate) + Int(fate_of(study, pair) == fate)
+      and meeting(agreed, seen + [pair], fate)
+        == meeting(agreed, seen, fate) + Int(fate_of(agreed, pair) == fate)
+  }
+
+  claim every effect: Effect {
+    affected(study, agreed, seen + [pair], effect)
+      == affected(study, agreed, seen, effect) + Int(has_effect(study, agreed, pair, effect))
+  }
+}
+
 proof fn fate_by_flags(study: Topology, routes: Routes, foreign: [Bool], source: Size) {
   require study.gives(routes) and foreign == study.foreign_flags() and source < study.networks.size
   claim fate_of(study, pair_at(study, source, routes.destination)) == match routes.path(source) {
@@ -132,4 +146,35 @@ proof fn same_at_home(study: Topology, kept: Graph, path: [Size]) {
     == climbs_crosses_descends(study.graph.links, path)
 
   routing.alike_by_steps(kept.links, path, study.graph.links, path)
+}
+
+// So a preview's three effects are all that can happen to a pair.
+pub proof fn a_new_link_disconnects_nobody(study: Topology, agreed: Topology, pair: Pair) {
+  require agreed.networks == study.networks and study.graph.links.is_prefix_of(agreed.graph.links)
+  claim if fate_of(study, pair) != :unreachable { fate_of(agreed, pair) != :unreachable }
+
+  if study.number_of(pair.from) is some(from)
+      and study.number_of(pair.to) is some(to)
+      and routing.path_between(study.graph, from, to) is some(path) {
+    prove agreed.number_of(pair.from) == from and agreed.number_of(pair.to) == to
+    prove every link in study.graph.links { agreed.graph.links.has(link) }
+    more_links_allow_as_much(study.graph.links, agreed.graph.links, path)
+    routing.no_path_is_overlooked(routing.routes_to(agreed.graph, to), path)
+    prove routing.path_between(agreed.graph, from, to) is not none
+  }
+}
+
+proof fn more_links_allow_as_much(links: [Link], more: [Link], path: [Size]) {
+  require climbs_crosses_descends(links, path) and every link in links { more.has(link) }
+  claim climbs_crosses_descends(more, path)
+
+  prove every i in 1..path.size {
+    every via: Via {
+      if is_step(links, path[i - 1], via, path[i]) { is_step(more, path[i - 1], via, path[i]) }
+    }
+  }
+
+  prove every from in 0..path.size {
+    if routing.only_descends(links, path, from) { routing.only_descends(more, path, from) }
+  }
 }
