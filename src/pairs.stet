@@ -102,8 +102,6 @@ pub proof fn pages_join_up(list: [Pair], window: Window, next: Text?, following:
     prove is_ascending(rest)
     rest_of_rest(list, window, following)
     prove rest == rest[..window.limit] + rest[window.limit..]
-    prove following.rest_of(rest[..window.limit]).is_empty()
-    prove following.rest_of(rest[window.limit..]) == rest[window.limit..]
   }
 }
 
@@ -114,7 +112,5 @@ proof fn rest_of_rest(list: [Pair], window: Window, following: Window) {
   if list.last() is some(last) {
     before = list[..list.size - 1]
     rest_of_rest(before, window, following)
-    prove window.rest_of(list) == window.rest_of(before) + window.rest_of([last])
-    prove following.rest_of(list) == following.rest_of(before) + following.rest_of([last])
   }
 }

@@ -270,10 +270,8 @@ pub fn Routes.path(self, source: Size) -> List<Size>? {
 
   var route = try @from(source), path: List<Size> = [source]
   spec hops = route.hops
-  prove hops < @search.levels.size
   while route.hops > 0 {
     decreases route.hops
-    invariant path.size <= @search.levels.size
     invariant path.size + route.hops == hops + 1 and path.size > 0 and path[0] == source
     invariant every i, network in path {
       network < @size()
@@ -362,19 +360,4 @@ pub proof fn no_path_is_overlooked(routes: Routes, path: [Size]) {
     and if only_descends(routes.graph.links, path, from: 0) { route.via == :customer }
 
   if path.size > 1 { no_path_is_overlooked(routes, path[1..]) }
-}
-
-// Whether a path is allowed depends only on the kinds of its steps.
-pub proof fn alike_by_steps(links: [Link], path: [Size], other_links: [Link], other: [Size]) {
-  require path.size == other.size and every i in 1..path.size {
-    every via: Via {
-      is_step(links, path[i - 1], via, path[i]) == is_step(other_links, other[i - 1], via, other[i])
-    }
-  }
-
-  claim every from in 0..=path.size {
-    only_descends(links, path, from) == only_descends(other_links, other, from)
-  }
-
-  claim climbs_crosses_descends(links, path) == climbs_crosses_descends(other_links, other)
 }

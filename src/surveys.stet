@@ -320,8 +320,6 @@ pub fn preview(study: Topology, a: Size, b: Size, window: Window) -> Preview {
     invariant seen == pairs_among(study, domestic, domestic[..done])
     invariant preview.counts(study, agreed, seen)
     invariant pager.window == window and pager.offered == changing(study, agreed, seen)
-    invariant changed_pairs(preview.items) == window.page_of(pager.offered)
-    invariant every item in preview.items { item.is_true(study, agreed) }
 
     (routes_before, routes_after) =
       (routing.routes_to(study.graph, to), routing.routes_to(agreed.graph, to))
@@ -334,7 +332,6 @@ pub fn preview(study: Topology, a: Size, b: Size, window: Window) -> Preview {
       invariant changed_pairs(preview.items) == window.page_of(pager.offered)
       invariant every item in preview.items { item.is_true(study, agreed) }
 
-      proof one_more_source(study, domestic, at, to)
       if from == to { continue }
       proof one_more_pair(study, agreed, seen, pair_at(study, from, to))
       spec seen += [pair_at(study, from, to)]

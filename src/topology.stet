@@ -65,7 +65,6 @@ pub fn Topology.new(
   networks.sort_by(network => network.asn)
   var numbers = Map<Int, Size>(), graph = Graph(networks.size)
   for number, network in networks {
-    invariant is_in_order(networks[..number])
     invariant every done in 0..number { numbers.get(networks[done].asn) == done }
     invariant every asn, done in numbers { done < number and networks[done].asn == asn }
 
@@ -74,7 +73,6 @@ pub fn Topology.new(
   }
 
   for at, relationship in relationships {
-    invariant graph.size() == networks.size
     invariant has_links_of(graph.links, networks, relationships[..at])
 
     b = numbers.get(relationship.b) else continue

@@ -2,10 +2,10 @@
 part proofs/verdicts
 
 import json { Json }
-import ./graph { Link, Via, is_step }
+import ./graph { Link, Via }
 import ./observations { Observation }
 import ./relationships { Relationship }
-import ./routing { Routes, climbs_crosses_descends, only_descends }
+import ./routing { Routes, climbs_crosses_descends }
 import ./terms { Asn, Country }
 import ./topology { Prediction, Topology }
 
@@ -78,9 +78,6 @@ fn judge(study: Topology, seen: [Asn], predicted: Prediction?) -> Verdict {
 
   var steps = List<Via>()
   for at in 1..seen.size {
-    invariant steps.size == at - 1
-    invariant every i, via in steps { study.has_step(seen[i], via, seen[i + 1]) }
-
     from = study.number_of(seen[at - 1]) else return :unknown_link
     to = study.number_of(seen[at]) else return :unknown_link
     steps.push(study.graph.step(from, to) else return :unknown_link)

@@ -81,17 +81,19 @@ proof fn agree_up_to(piece: Routes, whole: Routes, places: [Size], network: Size
   prove place != whole.destination
   if ours[network] is some(route) and is_within(route, bound) and ours[route.next] is some(next) {
     agree_up_to(piece, whole, places, route.next, next)
-    prove is_heard(whole.graph.links, theirs, places[route.next], route.via)
+
+    // So the whole's route is at least as good as the part's.
     prove is_as_good(theirs[place], route.via, route.hops, places[route.next])
   }
 
-  prove is_within(theirs[place], bound)
   if theirs[place] is some(route) and theirs[route.next] is some(next) {
     if route.via != :provider { is_above(whole, places, route.next, next.hops) }
     prove places.has(route.next)
     if places.find(route.next) is some(neighbor) {
       agree_up_to(piece, whole, places, neighbor, next)
       prove is_heard(piece.graph.links, ours, neighbor, route.via)
+
+      // And the part's is at least as good as the whole's.
       prove is_as_good(ours[network], route.via, route.hops, neighbor)
     }
   }

@@ -86,7 +86,6 @@ pub proof fn loading_a_part_is_enough(
   }
 
   if loaded.number_of(from) is some(source) and loaded.number_of(to) is some(destination) {
-    prove routing.is_closed_part(loaded.graph, whole.graph, places)
     routing.part_has_the_same_path(loaded.graph, whole.graph, places, source, destination)
   }
 }
@@ -122,7 +121,6 @@ pub proof fn a_preview_is_as_if_entered(
   }
 
   if loaded.with_peering(a, b) returns agreed {
-    prove every asn: Int { agreed.number_of(asn) == loaded.number_of(asn) }
     prove has_links_of(agreed.graph.links, agreed.networks, loaded_rows + [peering])
     loading_a_part_is_enough(agreed, loaded_rows + [peering], entered, rows + [peering], from, to)
   }
@@ -167,5 +165,4 @@ proof fn same_steps(study: Topology, rows: [Relationship], numbers: [Size], path
     == only_descends(as_links(rows), path, from: 0)
 
   steps_are_the_rows(study, rows)
-  routing.alike_by_steps(study.graph.links, numbers, as_links(rows), path)
 }

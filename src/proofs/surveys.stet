@@ -9,16 +9,7 @@ pub proof fn every_domestic_pair_is_listed_once(study: Topology) {
   }
 
   domestic = study.domestic()
-  prove are_numbers(study, domestic)
   pairs_among_are_in_order(study, domestic, domestic)
-  prove every pair: Pair {
-    if pair.from != pair.to and is_domestic(study, pair.from) and is_domestic(study, pair.to) {
-      domestic_pairs(study).has(pair)
-    }
-  } by {
-    prove study.number_of(pair.from) is some(from) and domestic.has(from)
-    prove study.number_of(pair.to) is some(to) and domestic.has(to)
-  }
 }
 
 // They're numbers of the study's networks, in order.
@@ -46,10 +37,6 @@ proof fn pairs_among_are_in_order(study: Topology, sources: [Size], destinations
     earlier = destinations[..destinations.size - 1]
     pairs_among_are_in_order(study, sources, earlier)
     pairs_to_are_in_order(study, sources, to)
-    prove pairs_among(study, sources, destinations)
-      == pairs_among(study, sources, earlier) + pairs_to(study, sources, to)
-    prove every pair in pairs_among(study, sources, earlier) { pair.to < asn_of(study, to) }
-    prove every pair in pairs_to(study, sources, to) { pair.to == asn_of(study, to) }
   }
 }
 
@@ -67,7 +54,6 @@ proof fn pairs_to_are_in_order(study: Topology, sources: [Size], to: Size) {
     earlier = sources[..sources.size - 1]
     pairs_to_are_in_order(study, earlier, to)
     one_more_source(study, sources, earlier.size, to)
-    prove every pair in pairs_to(study, earlier, to) { pair < pair_at(study, from, to) }
   }
 }
 
@@ -125,13 +111,11 @@ proof fn reason_is_true(study: Topology, at_home: Routes, from: Size) {
     }
 
     same_at_home(study, at_home.graph, path)
-    prove stays_at_home(study, path, source, destination)
   }
 
   prove every path: List<Size> {
     if stays_at_home(study, path, source, destination) { at_home.from(from) is not none }
   } by {
-    same_at_home(study, at_home.graph, path)
     routing.no_path_is_overlooked(at_home, path)
   }
 }
@@ -144,8 +128,6 @@ proof fn same_at_home(study: Topology, kept: Graph, path: [Size]) {
 
   claim climbs_crosses_descends(kept.links, path)
     == climbs_crosses_descends(study.graph.links, path)
-
-  routing.alike_by_steps(kept.links, path, study.graph.links, path)
 }
 
 // So a preview's three effects are all that can happen to a pair.
@@ -156,8 +138,6 @@ pub proof fn a_new_link_disconnects_nobody(study: Topology, agreed: Topology, pa
   if study.number_of(pair.from) is some(from)
       and study.number_of(pair.to) is some(to)
       and routing.path_between(study.graph, from, to) is some(path) {
-    prove agreed.number_of(pair.from) == from and agreed.number_of(pair.to) == to
-    prove every link in study.graph.links { agreed.graph.links.has(link) }
     more_links_allow_as_much(study.graph.links, agreed.graph.links, path)
     routing.no_path_is_overlooked(routing.routes_to(agreed.graph, to), path)
     prove routing.path_between(agreed.graph, from, to) is not none
@@ -167,14 +147,4 @@ pub proof fn a_new_link_disconnects_nobody(study: Topology, agreed: Topology, pa
 proof fn more_links_allow_as_much(links: [Link], more: [Link], path: [Size]) {
   require climbs_crosses_descends(links, path) and every link in links { more.has(link) }
   claim climbs_crosses_descends(more, path)
-
-  prove every i in 1..path.size {
-    every via: Via {
-      if is_step(links, path[i - 1], via, path[i]) { is_step(more, path[i - 1], via, path[i]) }
-    }
-  }
-
-  prove every from in 0..path.size {
-    if routing.only_descends(links, path, from) { routing.only_descends(more, path, from) }
-  }
 }

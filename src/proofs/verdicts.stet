@@ -5,11 +5,6 @@ pub proof fn one_row_makes_one_link(study: Topology, rows: [Relationship]) {
   require topology.has_links_of(study.graph.links, study.networks, rows)
   require has_one_link_for_each_pair(topology.as_links(rows))
   claim has_one_link_for_each_pair(study.graph.links)
-
-  prove every link in study.graph.links {
-    topology.as_links(rows)
-      .has(Link { a: study.networks[link.a].asn, kind: link.kind, b: study.networks[link.b].asn })
-  }
 }
 
 // So `judge` can return `matches` without looking at the path's links.
@@ -28,12 +23,7 @@ proof fn predicted_path_is_allowed(study: Topology, seen: [Asn]) {
       and path == seen {
     prove every i, number in numbers { study.number_of(seen[i]) == number }
     prove numbers_of(study, seen) == numbers
-    prove every i in 1..seen.size { is_linked(study, seen[i - 1], seen[i]) } by {
-      prove study.has_step(seen[i - 1], :provider, seen[i])
-        or study.has_step(seen[i - 1], :peer, seen[i])
-        or study.has_step(seen[i - 1], :customer, seen[i])
-    }
-
+    prove every i in 1..seen.size { is_linked(study, seen[i - 1], seen[i]) }
     prove not repeats(seen)
   }
 }
@@ -47,29 +37,10 @@ proof fn allowed_by_its_steps(study: Topology, seen: [Asn], steps: [Via]) {
       == every at in 1..steps.size { routing.is_shared(steps[at], steps[at - 1]) }
   }
 
-  (links, path) = (study.graph.links, numbers_of(study, seen))
-  if has_one_link_for_each_pair(links) {
-    prove every i in 1..path.size { is_step(links, path[i - 1], steps[i - 1], path[i]) }
-    prove every i in 1..path.size {
-      every via: Via {
-        is_step(links, path[i - 1], via, path[i]) == (via == steps[i - 1])
-      }
-    }
-
-    if every at in 1..steps.size { routing.is_shared(steps[at], steps[at - 1]) } {
-      prove every i in 0..steps.size {
-        every j in 0..i {
-          if steps[j] != :provider { steps[i] == :customer }
-        }
-      }
-
-      prove climbs_crosses_descends(links, path)
-    }
-
-    if climbs_crosses_descends(links, path) {
-      prove every at in 1..steps.size { routing.is_shared(steps[at], steps[at - 1]) } by {
-        prove is_step(links, path[at], steps[at], path[at + 1])
-        prove steps[at - 1] == :provider or only_descends(links, path, from: at)
+  if every at in 1..steps.size { routing.is_shared(steps[at], steps[at - 1]) } {
+    prove every i in 0..steps.size {
+      every j in 0..i {
+        if steps[j] != :provider { steps[i] == :customer }
       }
     }
   }
