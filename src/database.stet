@@ -189,5 +189,24 @@ pub Migrations is db.Schema {
           for each row execute function check_path_start()
         """,
     ),
+
+    // With about 150 to 300 probes in all, a bitmap scan of the rival key looked cheapest, and read
+    // all of the study's probes for each network. This replaces the function above, to add one
+    // line.
+    db.step(
+      "plan_study_deletes_without_bitmaps",
+      """
+        create or replace function plan_lookups_by_index() returns trigger language plpgsql as $$
+        begin
+          set local plan_cache_mode = force_generic_plan;
+          set local enable_seqscan = off;
+          set local enable_bitmapscan = off;
+          set local jit = off;
+          analyze (skip_locked) probe (study_id, asn);
+          discard plans;
+          return null;
+        end $$
+        """,
+    ),
   ]
 }

@@ -92,6 +92,7 @@ def no_table_is_scanned_though_one_network_sells_to_all():
 
 def probes_are_found_by_network_though_they_share_one():
     sql(add("large", SIZE, SIZE))
+    lose_ties()
     expect_few_reads()
 
 
@@ -110,10 +111,16 @@ def probes_are_found_by_network_though_their_table_was_empty():
     expect_few_reads()
 
 
+def probes_are_found_by_network_though_they_fill_just_a_few_pages():
+    """Postgres prices a bitmap scan of all of so small a table below one lookup."""
+    sql(add("large", SIZE, probes=200, hosts=200))
+    expect_few_reads()
+
+
 def the_settings_end_with_the_delete():
-    settings = "show plan_cache_mode; show enable_seqscan; show jit;"
+    settings = "show plan_cache_mode; show enable_seqscan; show enable_bitmapscan; show jit;"
     rows, _ = session(f"set jit = on; {settings} delete from study; {settings}")
-    assert rows.split() == ["auto", "on", "on"] * 2
+    assert rows.split() == ["auto", "on", "on", "on"] * 2
 
 
 for case in [
@@ -124,6 +131,7 @@ for case in [
     probes_are_found_by_network_though_they_share_one,
     probes_are_found_by_network_though_most_studies_have_one,
     probes_are_found_by_network_though_their_table_was_empty,
+    probes_are_found_by_network_though_they_fill_just_a_few_pages,
     the_settings_end_with_the_delete,
 ]:
     print(case.__name__, flush=True)
