@@ -17,7 +17,8 @@ def draw(rng, size, reach):
     few buy from a later one, which makes rings. The AS numbers are in no order."""
     home, asns, links = rng.choice(["CL", "PE"]), rng.sample(ASNS[:size], size), {}
     for at, b in enumerate(asns[1:], 1):
-        for kind, count in [("provider_of", rng.choice([1, 2, 2])), ("peer_of", rng.choice([0, 1]))]:
+        providers, peers = rng.choice([1, 1, 2, 2, 5]), rng.choice([0, 1])
+        for kind, count in [("provider_of", providers), ("peer_of", peers)]:
             for _ in range(count):
                 a = asns[rng.randrange(max(at - reach, 0), min(at + reach // 20, size))]
                 if a != b:
