@@ -1,7 +1,9 @@
 # Notes
 
 ## Open questions about the spec
-None.
+- Does rule 7 also hide how much others have entered? The ids of studies, probes and observations come
+  from counters that everyone shares, so the gaps in my own tell me how many others have added, though
+  not who or what. For now that's allowed, since hiding it would change every id in the API.
 
 ## Rules that must always hold
 1. A predicted path climbs through providers, crosses at most one peer link and then only descends.
@@ -16,6 +18,7 @@ None.
 8. I can delete any study that the quotas let me enter, at the first try. That takes about as long as
    on an empty database, whatever else is stored and however lately the study was entered.
 9. A deleted study goes whole, and no other study loses anything.
+10. Following `next` through a list that isn't changing skips nothing and repeats nothing.
 
 ## Other rules
 - A route through a peer beats one through a provider. Next the shorter route wins, and then the
@@ -38,4 +41,5 @@ None.
   10,000 probes and 100,000 observations. A write past a quota gets 409, and a batch over 1 MiB 413.
 - A question gets 422 if its destinations, times the networks and links that they depend on, are over
   3 billion. A preview counts double. One that takes over a minute gets 504.
-- A token is shown once, and replacing it ends the old one. The admin can't call a study's routes.
+- A token is shown once, and replacing it ends the old one. The admin can't call a study's routes,
+  but is trusted: replacing a researcher's token gives the admin the new one.

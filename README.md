@@ -78,25 +78,56 @@ author may call the others.
 | `unknown_link` | has a network or a link that the study doesn't |
 
 ## What's proved, and what's only tested
-**Proved,** for any graph in memory (src/graph.stet, src/routing.stet, and `fates` in
-src/surveys.stet):
-- A predicted path runs from its source to its destination over the graph's links. It climbs through
-  providers, crosses at most one peer link and then only descends, and never repeats a network.
-- If such a path joins two networks, a route is predicted.
-- If a network can reach the destination by going down through customers, its route is through a
-  customer, however short the others are.
-- No neighbor offers a network a better route than the one predicted for it.
-- A pair is classed as going abroad exactly when its predicted path has a network that's marked as
-  foreign.
+The numbers are those of the rules in NOTES.md.
 
-**Only tested,** against a separate model on made-up studies, through the real server and database:
-building that graph from the stored rows, marking the foreign networks, turning paths back into AS
-numbers, counting and listing detours and their reasons, previews, and verdicts. Example tests cover
-paging, who may call what, and requests that race. test/largest.py fills a study to all of its
-quotas. With 500 domestic networks among 100,000, its detours take about 0.3 s, and deleting it about
-3 s. test/ladders.py and test/histories.py enter large studies that Postgres has no statistics of
-yet, after given and drawn histories. They expect their detours and their deletion within 10 s, and
-that a study goes whole and alone.
+**Proved,** for any rows that have been read, up to the reply before it's written as JSON:
+- The graph has just the relationships among the networks that were read, and a network is foreign
+  just when its country isn't the study's (src/topology.stet).
+- A predicted path joins its two ends by those relationships. It climbs through providers, crosses at
+  most one peer link and then only descends, and never repeats a network (1). If any such path joins
+  two networks, one is predicted (3). If one only descends, the predicted path starts with a customer,
+  however short the others are (2). No neighbor offers a network a better route than its own, and the
+  search always ends (src/routing.stet, src/proofs/paths.stet).
+- Loading a part of a study changes no path between that part's networks, if it has their providers
+  and the relationships among them all (src/proofs/paths.stet, src/proofs/parts.stet).
+- The detours' totals count each domestic pair once. The list has just the pairs whose predicted path
+  has a foreign network, with that path and its countries (4). The reason is `no_domestic_path` just
+  when no allowed path stays at home (src/surveys.stet).
+- A preview's counts and list are just the differences that the peering makes to the domestic pairs,
+  and its paths afterward are those of the whole study with that peering entered (5). No pair loses
+  its route by one.
+- Following `next` through the detours or a preview of an unchanged study skips no pair and repeats
+  none (10, src/pairs.stet). Either is refused as too large just when it's over the limit.
+- Each verdict is the one in the table above, and a comparison counts them rightly
+  (src/verdicts.stet). This relies on the database to keep rule 6.
+- The one function that adds an observation is only given paths that start at the probe's network (7).
 
-**Checked at run time:** the database refuses a second relationship for a pair, or one from a network
-to itself. A preview is a read-only route, so the compiler doesn't let it save anything.
+The proofs don't see what a SQL statement returns, or which networks a handler asks for, or the order
+of the countries in `abroad`.
+
+**Checked at run time:**
+- The database refuses a second relationship for a pair, or one from a network to itself (6). It also
+  refuses a path that doesn't start at its probe's network, and a move of a probe (7).
+- A question fails with 500, and isn't answered wrongly, if the rows that were read name a provider
+  that wasn't, or have a network twice, or if an observation was left without a verdict.
+- A page of a table fails with 500 if it would end between two rows that tie.
+
+**Checked by the compiler:** a preview is a read-only route, so it can't save anything (5). Each list
+of rows but the relationships is sorted by a column of a unique key (10).
+
+**Only tested,** through the real server and database:
+- That the statements read the right rows, and the handlers send the right replies. Those are compared
+  with two separate models: on studies of 7 networks (src/worlds.tests), and on studies of 40 to 10,000
+  (test/larger.py), which also enters each peering that it previews.
+- That nobody else sees or changes a study (7). One test tries every route as each kind of caller,
+  including the admin and the admin's routes. Another expects outsiders, and the study's own probe, to
+  get the same replies when its networks and relationships differ. Neither looks at timing, or at the
+  gaps in ids that NOTES.md asks about.
+- That relationships can't tie in their pages' order (10). A test asks Postgres for a unique index on
+  the columns that they're sorted by, which covers any rows, and another follows pages of every size.
+- Quotas, and requests that race. test/largest.py fills a study to all of its quotas. With 500 domestic
+  networks among 100,000, its detours take about 0.3 s, and deleting it 3 to 7 s.
+- That a study is deleted promptly, whole and alone (8, 9), and only on Postgres 15. test/ladders.py and
+  test/histories.py enter large studies that Postgres has no statistics of yet, after given and drawn
+  histories, and expect their detours and their deletion within 10 s. test/plans.py counts a delete's
+  plans and reads, and fails if any one setting that keeps it quick is removed.
