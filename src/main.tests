@@ -700,3 +700,32 @@ test "nobody else can tell what a researcher has entered, not even their own pro
     }
   })
 }
+
+// This finds each route by itself too. The requests have all signed in by the time that the tokens
+// are replaced, and are still sending their bodies.
+test "no route serves a request whose token was replaced while it waited" {
+  with_server(() => {
+    ann = add_researcher("ann")
+    probe = add_probe(ann, add_chile(ann), 1)
+    routes = scenarios.served_routes().filter(((_, pattern)) => pattern.starts_with("/studies"))
+    (_, statuses) = tasks.all(
+      () => {
+        scenarios.wait(1s)
+        expect ann.post("/studies/1/probes/1/token", "").status() == 201
+        expect admin().post("/researchers/1/token", "").status() == 201
+      },
+      () => tasks.map(routes, ((method, pattern)) => {
+        caller = if method == "POST" and pattern.ends_with("/observations") { probe } else { ann }
+        path = scenarios.fill_in_path(pattern, ["1"])[0]
+        caller.with_slow_body(2s).call(method, path, `{      }`).status()
+      }),
+    )
+
+    var served = List<Text>()
+    for at, (method, pattern) in routes {
+      if statuses[at] != 401 { served.push("{method} {pattern} {statuses[at]}") }
+    }
+
+    expect routes.size > 0 and served == []
+  })
+}
