@@ -41,5 +41,7 @@
   10,000 probes and 100,000 observations. A write past a quota gets 409, and a batch over 1 MiB 413.
 - A question gets 422 if its destinations, times the networks and links that they depend on, are over
   3 billion. A preview counts double. One that takes over a minute gets 504.
-- A token is shown once, and replacing it ends the old one. The admin can't call a study's routes,
-  but is trusted: replacing a researcher's token gives the admin the new one.
+- A token is shown once. Replacing it ends the old one, even for a request that's waiting its turn,
+  though one that's already at work finishes. A researcher's probes keep their own tokens.
+- The admin can't call a study's routes, but is trusted: replacing a researcher's token gives the
+  admin the new one.

@@ -123,6 +123,8 @@ of rows but the relationships is sorted by a column of a unique key (10).
   including the admin and the admin's routes. Another expects outsiders, and the study's own probe, to
   get the same replies when its networks and relationships differ. Neither looks at timing, or at the
   gaps in ids that NOTES.md asks about.
+- That a replaced token is refused by every route, even if its request had signed in and was waiting
+  (src/main.tests, test/tokens.py).
 - That relationships can't tie in their pages' order (10). A test asks Postgres for a unique index on
   the columns that they're sorted by, which covers any rows, and another follows pages of every size.
 - Quotas, and requests that race. test/largest.py fills a study to all of its quotas. With 500 domestic

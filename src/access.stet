@@ -19,34 +19,60 @@ import ./terms { Asn }
 // In order of rank, since the library knows a role by its number.
 pub type Role = probe | researcher | admin
 
+// Who signed in, and by which stored token. A request may then wait, as for its turn at a study, so
+// each `admit` below looks for that token again once it has its locks.
+pub type Identity { account: Text, token_hash: List<u8> = [] }
+
 data TokenOwner is Row { id: Int }
 
 // The admin's token is a setting. Every other is stored, as its hash.
-pub fn sign_in(request: http.SignInRequest, admin_token: keys.Key) -> auth.SignIn<Text> {
+pub fn sign_in(request: http.SignInRequest, admin_token: keys.Key) -> auth.SignIn<Identity> {
   proof = auth.verify_key("ADMIN_TOKEN", request.bearer(), admin_token) catch e {
     return auth.key_unavailable(e)
   }
 
   if proof is not none {
-    return auth.by_proof_lookup(proof, _ => :found("admin", Int(Role.admin)))
+    admin = Identity { account: "admin" }
+    return auth.by_proof_lookup_with_id(proof, _ => :found(admin, Int(Role.admin)), account_of)
   }
 
-  auth.by_hash(request.bearer(), hash => {
-    if Researchers.whole().find_by_token<TokenOwner>("token_hash", hash) is some(researcher) {
-      return :found("{researcher.id}", Int(Role.researcher))
-    }
+  auth.by_hash_with_id(request.bearer(), hash => find_token(hash), account_of)
+}
 
-    probe = Probes.whole().find_by_token<TokenOwner>("token_hash", hash) else return :unknown
-    :found("probe/{probe.id}", Int(Role.probe))
-  })
+fn account_of(identity: Identity) -> Text { identity.account }
+
+fn find_token(hash: [u8; 32]) -> auth.LookupResult<Identity> {
+  token_hash = copy hash[..]
+  if Researchers.whole().find_by_token<TokenOwner>("token_hash", hash) is some(researcher) {
+    return :found(Identity { account: "{researcher.id}", token_hash }, Int(Role.researcher))
+  }
+
+  probe = Probes.whole().find_by_token<TokenOwner>("token_hash", hash) else return :unknown
+  :found(Identity { account: "probe/{probe.id}", token_hash }, Int(Role.probe))
+}
+
+fn token_replaced() -> error.Error {
+  error.new(401, "this token has been replaced", code: "token_replaced")
+}
+
+// This takes no lock, or a thief's requests could keep the admin from replacing the token.
+fn check_researchers_token(by: SignedIn<Identity>, edit tx: Tx) {
+  own = Researchers.readable(by.owner())
+  if tx.one<Int>("select id from {own} where token_hash = {by.id.token_hash}") is none {
+    fail token_replaced()
+  }
 }
 
 pub check Researcher { account: auth.Owner }
 
-pub Researcher is verbs.Caller<Text> {
+pub Researcher is verbs.Caller<Identity> {
   checks = ["researcher"]
-  fn admit(take by: SignedIn<Text>, _given: (), edit _tx: verbs.NoDatabase) -> Researcher {
+  fn admit(take by: SignedIn<Identity>, _given: (), edit tx: Tx) -> Researcher {
     if by.role != Int(Role.researcher) { fail error.forbidden() }
+
+    // A write locks the researcher, so a count of their studies stays true until the commit.
+    tx.lock(by.owner())
+    check_researchers_token(by, edit tx)
     Researcher { account: by.owner() }
   }
 }
@@ -56,11 +82,12 @@ pub check Author { tenant: owned.TenantOf<StudyTenant> }
 
 pub data InStudy { study: Int }
 
-pub Author is verbs.Caller<Text> {
+pub Author is verbs.Caller<Identity> {
   checks = ["researcher", "author"]
-  fn admit(take by: SignedIn<Text>, given: InStudy, edit tx: Tx) -> Author {
+  fn admit(take by: SignedIn<Identity>, given: InStudy, edit tx: Tx) -> Author {
     if by.role != Int(Role.researcher) { fail error.forbidden() }
     (tenant, _) = Studies.admit_in(edit tx, by.owner(), "{given.study}")
+    check_researchers_token(by, edit tx)
     Author { tenant }
   }
 }
@@ -68,11 +95,12 @@ pub Author is verbs.Caller<Text> {
 // A probe of the study in the path.
 pub check Probe { tenant: owned.TenantOf<StudyTenant>, id: Int, pub readonly asn: Asn }
 
-pub Probe is verbs.Caller<Text> {
+pub Probe is verbs.Caller<Identity> {
   checks = ["probe"]
-  fn admit(take by: SignedIn<Text>, given: InStudy, edit tx: Tx) -> Probe {
+  fn admit(take by: SignedIn<Identity>, given: InStudy, edit tx: Tx) -> Probe {
     if by.role != Int(Role.probe) { fail error.forbidden() }
     (tenant, place) = Probes.admit_in(edit tx, by.owner(), "{given.study}")
+    if place.token_hash != by.id.token_hash { fail token_replaced() }
     Probe { tenant, id: place.id, asn: place.asn }
   }
 }
@@ -86,7 +114,7 @@ Researchers is tables.OfMember {
   member_column = "id"
 }
 
-pub fn researchers(admin: Staff<Text>) -> sql.Writable<Researchers, sql.Everyone> {
+pub fn researchers(admin: Staff<Identity>) -> sql.Writable<Researchers, sql.Everyone> {
   Researchers.whole().for_staff(admin)
 }
 
@@ -113,9 +141,7 @@ pub fn studies(researcher: Researcher) -> sql.Rows<Studies> {
   Studies.readable_in(Studies.tenants_of(researcher.account))
 }
 
-// This locks the researcher, so a count of their studies stays true until the commit.
 pub fn add_study(edit tx: Tx, researcher: Researcher, name: Str, country: Str) -> Author {
-  tx.lock(researcher.account)
   id = researcher.account.id.to_int() else panic("a researcher's id is their row's")
   Author {
     tenant: Studies.add_tenant(edit tx, "researcher_id = {id}, name = {name}, country = {country}"),
@@ -152,7 +178,7 @@ Probes is tables.OfTenant {
   tenant_column = "study_id"
 }
 
-data ProbePlace is Row { id: Int, asn: Asn }
+data ProbePlace is Row { id: Int, asn: Asn, token_hash: List<u8> }
 
 Probes is tables.Admits {
   Row = ProbePlace

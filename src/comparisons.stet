@@ -6,13 +6,13 @@ import server/db { Page, Tx }
 import server/http
 import server/owned
 import server/verbs { Verbs }
-import ./access { Author, Observations }
+import ./access { Author, Identity, Observations }
 import ./loading
 import ./observations { Observation }
 import ./terms
 import ./verdicts { Compared, Tally }
 
-pub fn add_routes(edit router: http.Router<Text>) {
+pub fn add_routes(edit router: http.Router<Identity>) {
   router.with(terms.analysis_limits, group => {
     group.read("GET /studies/:study/observations", list_observations)
     group.read("GET /studies/:study/comparison", show_comparison)

@@ -4,13 +4,13 @@ import server/db
 import server/http
 import server/owned
 import server/verbs { Verbs }
-import ./access { Author }
+import ./access { Author, Identity }
 import ./loading
 import ./pairs { Window }
 import ./surveys { Detours, Preview }
 import ./terms { Asn }
 
-pub fn add_routes(edit router: http.Router<Text>) {
+pub fn add_routes(edit router: http.Router<Identity>) {
   router.with(terms.analysis_limits, group => {
     group.read("GET /studies/:study/detours", list_detours)
     group.read("GET /studies/:study/peering-preview/:a/:b", preview_peering)

@@ -8,7 +8,7 @@ import system
 import server/config
 import server/db { Db }
 import server/http
-import ./access { Role }
+import ./access { Identity, Role }
 import ./comparisons
 import ./database
 import ./detours
@@ -20,7 +20,7 @@ import ./relationships
 import ./researchers
 import ./studies
 
-fn add_routes(edit router: http.Router<Text>) {
+fn add_routes(edit router: http.Router<Identity>) {
   researchers.add_routes(edit router)
   studies.add_routes(edit router)
   networks.add_routes(edit router)

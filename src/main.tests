@@ -707,7 +707,10 @@ test "no route serves a request whose token was replaced while it waited" {
   with_server(() => {
     ann = add_researcher("ann")
     probe = add_probe(ann, add_chile(ann), 1)
-    routes = scenarios.served_routes().filter(((_, pattern)) => pattern.starts_with("/studies"))
+    routes = scenarios.served_routes().filter(((_, pattern)) => {
+      pattern != "/healthz" and not pattern.starts_with("/researchers")  // the admin's
+    })
+
     (_, statuses) = tasks.all(
       () => {
         scenarios.wait(1s)

@@ -7,12 +7,12 @@ import server/http
 import server/owned
 import server/row
 import server/verbs { Verbs }
-import ./access { Author }
+import ./access { Author, Identity }
 import ./terms { Asn, Country, Name }
 
 const max_networks = 100_000  // in each study. The whole internet has about 80,000.
 
-pub fn add_routes(edit router: http.Router<Text>) {
+pub fn add_routes(edit router: http.Router<Identity>) {
   router.with(terms.batch_limits, group => {
     group.change("POST /studies/:study/networks", put_networks)
   })

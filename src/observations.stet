@@ -6,13 +6,13 @@ import server/db { Tx }
 import server/http { Created }
 import server/row
 import server/verbs { Verbs }
-import ./access { Author, Probe }
+import ./access { Author, Identity, Probe }
 import ./terms { Asn }
 
 const max_observations = 100_000  // in each study
 const max_path_size = 64          // networks. Real paths seldom have more than 10.
 
-pub fn add_routes(edit router: http.Router<Text>) {
+pub fn add_routes(edit router: http.Router<Identity>) {
   router.change("POST /studies/:study/observations", observe)
   router.change("DELETE /studies/:study/observations/:id", delete_observation)
 }

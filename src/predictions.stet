@@ -4,12 +4,12 @@ import server/db { Page }
 import server/http
 import server/owned
 import server/verbs { Verbs }
-import ./access { Author }
+import ./access { Author, Identity }
 import ./loading
 import ./terms { Asn }
 import ./topology { Network, Prediction }
 
-pub fn add_routes(edit router: http.Router<Text>) {
+pub fn add_routes(edit router: http.Router<Identity>) {
   router.with(terms.analysis_limits, group => {
     group.read("GET /studies/:study/routes/:from", list_routes)
     group.read("GET /studies/:study/routes/:from/:to", show_route)

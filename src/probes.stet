@@ -9,14 +9,14 @@ import server/http
 import server/owned
 import server/row
 import server/verbs { Verbs }
-import ./access { Author }
+import ./access { Author, Identity }
 import ./networks
 import ./terms { Asn, Name }
 
 const max_probes = 10_000  // in each study
 
 // A token is never stored, so a retry can't be sent the same one. It gets a new one.
-pub fn add_routes(edit router: http.Router<Text>) {
+pub fn add_routes(edit router: http.Router<Identity>) {
   router.change("POST /studies/:study/probes", add_probe, key: :ignored)
   router.query("GET /studies/:study/probes", list_probes)
   router.change("POST /studies/:study/probes/:id/token", replace_token, key: :ignored)

@@ -7,14 +7,14 @@ import server/http
 import server/owned
 import server/row
 import server/verbs { Verbs }
-import ./access { Author }
+import ./access { Author, Identity }
 import ./graph { Kind }
 import ./networks
 import ./terms { Asn }
 
 const max_relationships = 1_000_000  // in each study. The whole internet has about 500,000 known.
 
-pub fn add_routes(edit router: http.Router<Text>) {
+pub fn add_routes(edit router: http.Router<Identity>) {
   router.with(terms.batch_limits, group => {
     group.change("POST /studies/:study/relationships", put_relationships)
   })

@@ -9,14 +9,14 @@ import server/owned
 import server/row
 import server/row_ids { Id }
 import server/verbs { Verbs }
-import ./access { Author, Researcher, Studies }
+import ./access { Author, Identity, Researcher, Studies }
 import ./terms { Country, Name }
 
 const max_studies = 100  // for each researcher
 
-pub fn add_routes(edit router: http.Router<Text>) {
+pub fn add_routes(edit router: http.Router<Identity>) {
   router.change("POST /studies", add_study)
-  router.read("GET /studies", list_studies)
+  router.query("GET /studies", list_studies)
   router.query("GET /studies/:study", show_study)
   router.change("DELETE /studies/:study", delete_study)
 }
@@ -33,8 +33,8 @@ fn add_study(researcher: Researcher, edit tx: Tx, new: NewStudy) -> Created<Stud
   Created(show_study(author, edit tx))
 }
 
-fn list_studies(researcher: Researcher, paging: owned.Wanted<100>) -> Page<Study> {
-  db.page<Study>(access.studies(researcher), "id", paging.page())
+fn list_studies(researcher: Researcher, edit tx: Tx, paging: owned.Wanted<100>) -> Page<Study> {
+  tx.page<Study>(access.studies(researcher), "id", paging.page())
 }
 
 fn show_study(author: Author, edit tx: Tx) -> Study {
