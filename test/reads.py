@@ -3,7 +3,7 @@
 what a clock would only show on a large one, and is the same on any machine."""
 import time
 
-from service import PROMPTLY, add_study, call, idle, new_service, sql
+from service import PROMPTLY, add_study, call, idle, network, new_service, sql
 
 SIZE = 10_000
 TIMES = 20
@@ -51,10 +51,38 @@ def expect_few_reads(prepare, requests):
     assert TIMES <= rows <= SIZE
 
 
+def remove(token, path):
+    call(token, path, status=204, method="DELETE")
+
+
+# Each of these adds a row and deletes it again, by each of the routes that write to a study.
+
+def networks(token, study):
+    for asn in range(SIZE + 1, SIZE + TIMES + 1):
+        call(token, f"{study}/networks", {"networks": [network(asn, "CL")]}, 204)
+        remove(token, f"{study}/networks/{asn}")
+
+
+def relationships(token, study):
+    for b in range(SIZE - TIMES, SIZE):
+        peering = {"a": SIZE, "kind": "peer_of", "b": b}
+        call(token, f"{study}/relationships", {"relationships": [peering]}, 204)
+        remove(token, f"{study}/relationships/{SIZE}/{b}")
+
+
+def probes(token, study):
+    for _ in range(TIMES):
+        probe = call(token, f"{study}/probes", {"name": "probe", "asn": 1}, 201)["id"]
+        call(token, f"{study}/probes/{probe}/token", {}, 201)
+        remove(token, f"{study}/probes/{probe}")
+
+
 def reports(token, study):
     probe = call(token, f"{study}/probes", {"name": "probe", "asn": 1}, 201)["token"]
     for _ in range(TIMES):
-        call(probe, f"{study}/observations", {"path": [1, 2]}, 201)
+        report = call(probe, f"{study}/observations", {"path": [1, 2]}, 201)["id"]
+        remove(token, f"{study}/observations/{report}")
 
 
-expect_few_reads(add_large, reports)
+for writes in [networks, relationships, probes, reports]:
+    expect_few_reads(add_large, writes)
