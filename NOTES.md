@@ -19,6 +19,7 @@
    on an empty database, whatever else is stored and however lately the study was entered.
 9. A deleted study goes whole, and no other study loses anything.
 10. Following `next` through a list that isn't changing skips nothing and repeats nothing.
+11. A quota goes by the rows that a study has now, and a small write stays quick as it fills.
 
 ## Other rules
 - A route through a peer beats one through a provider. Next the shorter route wins, and then the

@@ -8,7 +8,6 @@ import server/auth
 import server/db { Tx }
 import server/http { SignedIn, Staff }
 import server/owned
-import server/row
 import server/row_ids
 import server/tables
 import server/verbs
@@ -199,9 +198,30 @@ Observations is tables.OfTenant {
 
 pub fn Author.observations(self) -> sql.Writable<Observations> { Observations.writable(@tenant) }
 
+type RowCounts {}
+
+RowCounts is tables.OfTenant {
+  Tenant = StudyTenant
+  name = "row_count"
+  tenant_column = "study_id"
+}
+
+// The tables that have a quota, by their names in the database.
+pub type Counted = network | relationship | probe | observation
+Counted is Row
+
+// A table has no count until its first row is added.
+fn count_in(study: owned.TenantOf<StudyTenant>, edit tx: Tx, counted: Counted) -> Int {
+  tx.one<Int>("select total from {RowCounts.readable(study)} where counted = {counted}") else 0
+}
+
+pub fn Author.count(self, edit tx: Tx, counted: Counted) -> Int {
+  count_in(@tenant, edit tx, counted)
+}
+
 // A probe gets no rows, so that these two are all that it can do.
 pub fn Probe.count_observations(self, edit tx: Tx) -> Int {
-  row.required(tx.one<Int>("select count(*) from {Observations.readable(@tenant)}"))
+  count_in(@tenant, edit tx, :observation)
 }
 
 pub fn Probe.add_observation<R: Row>(self, path: [Asn]) -> sql.Statement<sql.Returning<R>> {

@@ -208,5 +208,73 @@ pub Migrations is db.Schema {
         end $$
         """,
     ),
+
+    // How many rows a study has in each table, so that a write needn't count them for its quota.
+    // Triggers keep these, once for each statement, so cascades and older builds are counted too.
+    db.step(
+      "create_row_count",
+      """
+        create table row_count (
+          study_id bigint not null references study on delete cascade,
+          counted text not null,
+          total bigint not null check (total >= 0),
+          primary key (study_id, counted));
+
+        create function count_added() returns trigger language plpgsql as $$
+        begin
+          insert into row_count select study_id, tg_table_name, count(*) from added group by 1
+          on conflict (study_id, counted) do update set total = row_count.total + excluded.total;
+          return null;
+        end $$;
+
+        create function count_deleted() returns trigger language plpgsql as $$
+        begin
+          update row_count set total = total - gone.count
+          from (select study_id, count(*) from deleted group by 1) gone
+          where row_count.study_id = gone.study_id and counted = tg_table_name;
+          return null;
+        end $$
+        """,
+    ),
+    db.step(
+      "count_network_rows",
+      """
+        create trigger count_added after insert on network
+          referencing new table as added execute function count_added();
+        create trigger count_deleted after delete on network
+          referencing old table as deleted execute function count_deleted();
+        insert into row_count select study_id, 'network', count(*) from network group by 1
+        """,
+    ),
+    db.step(
+      "count_relationship_rows",
+      """
+        create trigger count_added after insert on relationship
+          referencing new table as added execute function count_added();
+        create trigger count_deleted after delete on relationship
+          referencing old table as deleted execute function count_deleted();
+        insert into row_count select study_id, 'relationship', count(*) from relationship group by 1
+        """,
+    ),
+    db.step(
+      "count_probe_rows",
+      """
+        create trigger count_added after insert on probe
+          referencing new table as added execute function count_added();
+        create trigger count_deleted after delete on probe
+          referencing old table as deleted execute function count_deleted();
+        insert into row_count select study_id, 'probe', count(*) from probe group by 1
+        """,
+    ),
+    db.step(
+      "count_observation_rows",
+      """
+        create trigger count_added after insert on observation
+          referencing new table as added execute function count_added();
+        create trigger count_deleted after delete on observation
+          referencing old table as deleted execute function count_deleted();
+        insert into row_count select study_id, 'observation', count(*) from observation group by 1
+        """,
+    ),
   ]
 }

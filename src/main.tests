@@ -2,6 +2,7 @@
 import error
 import json
 import keys { FakeKeys }
+import random
 import sql
 import tasks
 import server/access_test { Customer }
@@ -89,6 +90,7 @@ test "a study from before the indexes changed is kept, and then goes whole and a
   ]
   test_db.run(main, database.Migrations.steps[..8], inserts: old_rows, () => {
     ann = with_token("ann", admin().post("/researchers/1/token", "").text_at("token"))
+    expect miscounted().is_empty()
     expect put_relationships(ann, "/studies/1", ["2 peer_of 1"]).status() == 204
     expect ann.get("/studies/1/relationships").json_at("items")
       == `[{"a":2,"kind":"peer_of","b":1}]`
@@ -633,6 +635,56 @@ test "verdicts agree with the model on made-up studies" {
       world.expect_verdicts(ann, study, add_probe(ann, study, 1), u64(seed))
     }
   })
+}
+
+// ## Quotas
+
+// Returns the counts that the quotas go by, if they aren't those of the rows.
+fn miscounted() -> List<List<Text?>> {
+  test_db.rows("""
+    select study_id, counted, sum(total) from (
+      select study_id, counted, total from row_count
+      union all select study_id, 'network', -1 from network
+      union all select study_id, 'relationship', -1 from relationship
+      union all select study_id, 'probe', -1 from probe
+      union all select study_id, 'observation', -1 from observation
+    ) differences group by 1, 2 having sum(total) <> 0
+    """)
+}
+
+// With so few networks, many of these update a row, delete others with it, or are refused.
+test "the quotas count just the rows that there are, whatever is written at once" {
+  set_time_limit(120s)
+  with_server(() => {
+    ann = add_researcher("ann")
+    added = [add_chile(ann), add_chile(ann)]
+    for round in 0..25 {
+      statuses = tasks.map_index(4, i => write_something(ann, added[i % 2], u64(4 * round + i)))
+      expect statuses.all(status => status < 500) and miscounted().is_empty()
+    }
+
+    expect ann.delete(added[0]).status() == 204 and miscounted().is_empty()
+  })
+}
+
+fn write_something(author: scenarios.TestClient, study: Str, seed: u64) -> Int {
+  var rng = random.new(seed)
+  (a, b) = (1 + rng.below(6), 1 + rng.below(6))
+  reply = match rng.below(8) {
+    0 | 1 => put_networks(author, study, ["{a} CL", "{b} US"])
+    2 | 3 => put_relationships(author, study, ["{a} provider_of {b}", "10 peer_of {a}"])
+    4 => author.delete("{study}/networks/{a}")
+    5 => author.delete("{study}/relationships/10/{a}")
+    6 => {
+      probe = add_probe(author, study, 10)
+      first = observe(probe, study, [10, a]).int_at("id")
+      for _ in 0..b { _ = observe(probe, study, [10, b]) }
+      author.delete("{study}/observations/{first}")
+    }
+    else => author.delete("{study}/probes/{a}")
+  }
+
+  reply.status()
 }
 
 // ## Access

@@ -5,7 +5,6 @@ import sql { Row }
 import server/db { Page, Tx }
 import server/http
 import server/owned
-import server/row
 import server/verbs { Verbs }
 import ./access { Author, Identity }
 import ./terms { Asn, Country, Name }
@@ -37,7 +36,7 @@ fn put_networks(author: Author, edit tx: Tx, batch: Batch) {
     batch.networks,
     on_conflict: "(asn) do update set name = excluded.name, country = excluded.country",
   )
-  if row.required(tx.one<Int>("select count(*) from {author.networks()}")) > max_networks {
+  if author.count(edit tx, :network) > max_networks {
     fail error.conflict("a study can have at most {max_networks} networks", code: "over_quota")
   }
 }

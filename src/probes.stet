@@ -28,7 +28,7 @@ data Probe is Json, Row { id: Int, name: Text, asn: Asn }
 
 fn add_probe(author: Author, edit tx: Tx, new: NewProbe) -> http.Response {
   networks.check_entered(author, edit tx, [new.asn])
-  if row.required(tx.one<Int>("select count(*) from {author.probes()}")) >= max_probes {
+  if author.count(edit tx, :probe) >= max_probes {
     fail error.conflict("a study can have at most {max_probes} probes", code: "over_quota")
   }
 

@@ -5,7 +5,6 @@ import sql { Row }
 import server/db { Page, Tx }
 import server/http
 import server/owned
-import server/row
 import server/verbs { Verbs }
 import ./access { Author, Identity }
 import ./graph { Kind }
@@ -58,8 +57,7 @@ fn put_relationships(author: Author, edit tx: Tx, batch: Batch) {
     (least(a, b), greatest(a, b)) where a <> b
     do update set a = excluded.a, kind = excluded.kind, b = excluded.b
     """)
-  count = row.required(tx.one<Int>("select count(*) from {whole_study(author)}"))
-  if count > max_relationships {
+  if author.count(edit tx, :relationship) > max_relationships {
     fail error.conflict(
       "a study can have at most {max_relationships} relationships",
       code: "over_quota",
