@@ -75,11 +75,21 @@ def its_detours_are_listed(ann):
     assert totals["at_home"] + totals["abroad"] == 380 * 379
 
 
+def its_detours_are_listed_though_all_peer_with_one(ann):
+    """Postgres learns that every relationship has the same b, and expects that of any b."""
+    star, asns = add_study(ann), range(1, 80_001)
+    enter(ann, star, "networks", [network(n, "US" if n % 4 else "CL") for n in asns])
+    enter(ann, star, "relationships", [{"a": a, "kind": "peer_of", "b": 1} for a in asns[1:]])
+    idle()
+    assert call(ann, f"{star}/detours", within=PROMPTLY)["totals"]["unreachable"] == 20_000 * 19_999
+
+
 for case in [
     it_goes_and_the_other_study_stays,
     it_goes_from_beside_larger_ones,
     it_goes_with_a_probe_and_without_a_network,
     its_detours_are_listed,
+    its_detours_are_listed_though_all_peer_with_one,
 ]:
     print(case.__name__, flush=True)
     with new_service() as token:
