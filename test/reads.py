@@ -9,21 +9,52 @@ SIZE = 10_000
 TIMES = 20
 
 
-def add_large(token):
-    """Returns a study that has about SIZE rows in each table."""
+# The relationship that each network n but the first has.
+SHAPES = {
+    "a tree": "n / 2, 'provider_of', n",
+    "one sells to all": "1, 'provider_of', n",
+    "all sell to one": "n, 'provider_of', 1",
+    "all peer with one": "n, 'peer_of', 1",
+}
+
+
+def add(token, size, shape):
+    """Returns a study that has `size` networks, and nearly as many rows in each other table."""
     study = add_study(token)
     key = study.split("/")[-1]
     sql(f"""
-        insert into network select {key}, n, 'AS', 'US' from generate_series(1, {SIZE}) n;
-        insert into relationship
-        select {key}, n / 2, 'provider_of', n from generate_series(2, {SIZE}) n;
+        insert into network select {key}, n, 'AS', 'US' from generate_series(1, {size}) n;
+        insert into relationship select {key}, {SHAPES[shape]} from generate_series(2, {size}) n;
         with added as (
           insert into probe (study_id, asn, name, token_hash)
           select {key}, n, 'probe', uuid_send(gen_random_uuid())
-          from generate_series(1, {SIZE - 2 * TIMES}) n returning id, asn)
+          from generate_series(1, {size - 2 * TIMES}) n returning id, asn)
         insert into observation (study_id, probe_id, path) select {key}, id, array[asn, 9] from added
         """)
     return study
+
+
+# What Postgres believes of its tables by the time that the large study is used.
+
+def nothing(token, shape):
+    return add(token, SIZE, shape)
+
+
+def the_truth(token, shape):
+    study = add(token, SIZE, shape)
+    idle()
+    return study
+
+
+def that_studies_are_small(token, shape):
+    """A connection keeps the plan for a statement that it has run several times."""
+    small = [add(token, 3, shape) for _ in range(10)]
+    idle()
+    for study in small:
+        peering = {"a": 2, "kind": "peer_of", "b": 3}
+        call(token, f"{study}/relationships", {"relationships": [peering]}, 204)
+        call(token, f"{study}/routes/2/3")
+    return add(token, SIZE, shape)
 
 
 def read_so_far(closing):
@@ -37,18 +68,6 @@ def read_so_far(closing):
     return int(sql("""
         select sum(pg_stat_get_tuples_returned(oid)) from pg_class
         where relnamespace = current_schema()::regnamespace"""))
-
-
-def expect_few_reads(prepare, requests):
-    """Reading one of the study's tables each time would come to TIMES * SIZE."""
-    with new_service() as ann:
-        idle()
-        study = prepare(ann)
-        before = read_so_far(closing="application_name = 'psql'")
-        requests(ann, study)
-    rows = read_so_far(closing="true") - before
-    print(f"{rows:9} rows  {prepare.__name__}, {requests.__name__}", flush=True)
-    assert TIMES <= rows <= SIZE
 
 
 def remove(token, path):
@@ -84,5 +103,26 @@ def reports(token, study):
         remove(token, f"{study}/observations/{report}")
 
 
-for writes in [networks, relationships, probes, reports]:
-    expect_few_reads(add_large, writes)
+def routes(token, study):
+    """These two have few networks above them, whatever the shape."""
+    for _ in range(TIMES):
+        call(token, f"{study}/routes/{SIZE - 1}/{SIZE}")
+
+
+def rows_read(belief, shape):
+    with new_service() as ann:
+        idle()
+        study = belief(ann, shape)
+        before = read_so_far(closing="application_name = 'psql'")
+        for requests in [routes, networks, relationships, probes, reports]:
+            requests(ann, study)
+    return read_so_far(closing="true") - before
+
+
+# Reading one of the study's tables for each request of any one kind would come to TIMES * SIZE.
+counts = {
+    f"{shape}, and Postgres believes {belief.__name__}": rows_read(belief, shape)
+    for shape in SHAPES for belief in [nothing, the_truth, that_studies_are_small]}
+for case, rows in counts.items():
+    print(f"{rows:9} rows  {case}")
+assert all(TIMES <= rows <= SIZE for rows in counts.values())
