@@ -20,6 +20,8 @@
 9. A deleted study goes whole, and no other study loses anything.
 10. Following `next` through a list that isn't changing skips nothing and repeats nothing.
 11. A quota goes by the rows that a study has now, and a small write stays quick as it fills.
+12. A write or a prediction takes about as long whatever else is stored, and however lately its study
+    was entered.
 
 ## Other rules
 - A route through a peer beats one through a provider. Next the shorter route wins, and then the

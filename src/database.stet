@@ -2,6 +2,13 @@
 import server/db
 import server/idempotency_sql
 
+// Call this before a statement that makes a lookup for each of many networks. Postgres would scan
+// the table for each if it took that for tiny, or took all of its rows to have the same value. It
+// lasts until the transaction ends.
+pub fn look_up_by_index(edit tx: db.Tx) {
+  _ = tx.one<Text>("select set_config('enable_seqscan', 'off', true)")
+}
+
 pub type Migrations {}
 
 // At startup the server runs any of these that it hasn't run before. To change a table, add a step

@@ -7,6 +7,7 @@ import server/http
 import server/owned
 import server/verbs { Verbs }
 import ./access { Author, Identity }
+import ./database
 import ./terms { Asn, Country, Name }
 
 const max_networks = 100_000  // in each study. The whole internet has about 80,000.
@@ -63,9 +64,15 @@ fn delete_network(author: Author, edit tx: Tx, asn: Asn) {
   tx.must_change("delete from {author.networks()} where asn = {asn}")
 }
 
-// Refuses a request that names a network which the study doesn't have.
+// Refuses a request that names a network which the study doesn't have. Each is looked up by
+// itself, as in loading.stet, since for `= any` Postgres may compare every network with them all.
 pub fn check_entered(author: Author, edit tx: Tx, asns: [Int]) {
-  entered = Set.of(tx.all<Int>("select asn from {author.networks()} where asn = any({asns})"))
+  database.look_up_by_index(edit tx)
+  entered = Set.of(tx.all<Int>("""
+    select found.asn from unnest({asns}::bigint[]) wanted (asn), lateral (
+      select network.asn from {author.networks()} where network.asn = wanted.asn offset 0
+    ) found
+    """))
   for asn in asns {
     if not entered.has(asn) { fail unknown(asn) }
   }

@@ -82,6 +82,11 @@ fn list_relationships(
   tx.page<Relationship>(rows, page_order(), paging.page())
 }
 
+// It may have been entered either way around. Asked for both at once, Postgres may read the whole
+// study.
 fn delete_relationship(author: Author, edit tx: Tx, a: Asn, b: Asn) {
-  tx.must_change("delete from {author.relationships()} where (a, b) in (({a}, {b}), ({b}, {a}))")
+  rows = author.relationships()
+  if tx.execute_one<Int>("delete from {rows} where a = {a} and b = {b} returning a") is none {
+    tx.must_change("delete from {rows} where a = {b} and b = {a}")
+  }
 }
