@@ -4,6 +4,11 @@
 - Does rule 7 also hide how much others have entered? The ids of studies, probes and observations come
   from counters that everyone shares, so the gaps in my own tell me how many others have added, though
   not who or what. For now that's allowed, since hiding it would change every id in the API.
+- Should a comparison cover a whole routing table? In a study the size of the internet, one probe's
+  paths to 6,000 destinations are counted in 2.5 s, but 12,000 are over the limit below and get 422,
+  even with `probe_id`. Their verdicts can still be listed. A higher limit would mean longer requests.
+- Should each probe have a quota of its own? For now one probe can use all of its study's 100,000
+  observations, and the others then get 409 until the author deletes some, or that probe.
 
 ## Rules that must always hold
 1. A predicted path climbs through providers, crosses at most one peer link and then only descends.

@@ -103,7 +103,8 @@ The numbers are those of the rules in NOTES.md.
 - The one function that adds an observation is only given paths that start at the probe's network (7).
 
 The proofs don't see what a SQL statement returns, or which networks a handler asks for, or the order
-of the countries in `abroad`.
+of the countries in `abroad`. Nor do they say just when a comparison is refused as too large: they'd
+allow a limit that counted each observation, and not each destination.
 
 **Checked at run time:**
 - The database refuses a second relationship for a pair, or one from a network to itself (6). It also
