@@ -1,14 +1,7 @@
 # Notes
 
 ## Open questions about the spec
-- Does rule 7 also hide how much others have entered? The ids of studies, probes and observations come
-  from counters that everyone shares, so the gaps in my own tell me how many others have added, though
-  not who or what. For now that's allowed, since hiding it would change every id in the API.
-- Should a comparison cover a whole routing table? In a study the size of the internet, one probe's
-  paths to 6,000 destinations are counted in 2.5 s, but 12,000 are over the limit below and get 422,
-  even with `probe_id`. Their verdicts can still be listed. A higher limit would mean longer requests.
-- Should each probe have a quota of its own? For now one probe can use all of its study's 100,000
-  observations, and the others then get 409 until the author deletes some, or that probe.
+None.
 
 ## Rules that must always hold
 1. A predicted path climbs through providers, crosses at most one peer link and then only descends.
@@ -23,10 +16,14 @@
 8. I can delete any study that the quotas let me enter, at the first try. That takes about as long as
    on an empty database, whatever else is stored and however lately the study was entered.
 9. A deleted study goes whole, and no other study loses anything.
-10. Following `next` through a list that isn't changing skips nothing and repeats nothing.
+10. Following `next` through a list that isn't changing skips nothing and repeats nothing, even among
+    a ranking's equal gains.
 11. A quota goes by the rows that a study has now, and a small write stays quick as it fills.
 12. A write or a prediction takes about as long whatever else is stored, and however lately its study
     was entered.
+13. Each number in a ranking or a plan is just what the preview would say, with the plan's earlier
+    steps entered. No candidate that gains is missing from a ranking, and no step passes over a better
+    one. Neither is ever an estimate, and asking for one changes nothing.
 
 ## Other rules
 - A route through a peer beats one through a provider. Next the shorter route wins, and then the
@@ -41,14 +38,23 @@
 - Deleting a network deletes its relationships, and leaves the observations that name it. It's
   refused while the network has a probe. Deleting a probe deletes its observations.
 - Only two networks that have no relationship can be previewed. Either may be foreign.
+- A ranking's or a plan's parameters are checked first (400), then that the study has each network that
+  a filter names (404), then that those are domestic (422 `not_domestic`), and last the study's size.
+- An empty `asn=` or `among=` gets 400 there, and isn't taken for no filter.
 - In a reported path, a network that's listed several times in a row counts once. The path then has
   2 to 64 networks. It may loop, or name networks that the study doesn't have.
 - A verdict goes by the relationships as they are now. A path with an unknown link is
   `unknown_link`, whatever else is wrong with it. Every observation counts, even a repeat.
 - A researcher can have 100 studies. A study can have 100,000 networks, 1,000,000 relationships,
   10,000 probes and 100,000 observations. A write past a quota gets 409, and a batch over 1 MiB 413.
+- Probes share their study's quota. One can use all of it, and the others then get 409 until the author
+  deletes some observations, or that probe.
 - A question gets 422 if its destinations, times the networks and links that they depend on, are over
-  3 billion. A preview counts double. One that takes over a minute gets 504.
+  3 billion. A preview counts double. A comparison counts each destination once, however many
+  observations repeat it. Rankings and plans have a limit of their own.
+- A question that takes over a minute gets 504.
+- The ids of studies, probes and observations come from counters that everyone shares. The gaps in my
+  own may show how many others have added, though not who or what.
 - A token is shown once. Replacing it ends the old one, even for a request that's waiting its turn,
   though one that's already at work finishes. A researcher's probes keep their own tokens.
 - The admin can't call a study's routes, but is trusted: replacing a researcher's token gives the

@@ -123,7 +123,7 @@ of rows but the relationships is sorted by a column of a unique key (10).
 - That nobody else sees or changes a study (7). One test tries every route as each kind of caller,
   including the admin and the admin's routes. Another expects outsiders, and the study's own probe, to
   get the same replies when its networks and relationships differ. Neither looks at timing, or at the
-  gaps in ids that NOTES.md asks about.
+  gaps in ids, which may show.
 - That a replaced token is refused by every route, even if its request had signed in and was waiting
   (src/main.tests, test/tokens.py).
 - That relationships can't tie in their pages' order (10). A test asks Postgres for a unique index on
