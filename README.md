@@ -130,6 +130,7 @@ of rows but the relationships is sorted by a column of a unique key (10).
   the columns that they're sorted by, which covers any rows, and another follows pages of every size.
 - Quotas, and requests that race. test/largest.py fills a study to all of its quotas. With 500 domestic
   networks among 100,000, its detours take about 0.3 s, and deleting it 3 to 7 s.
+- That a comparison's limit counts each destination once (test/repeats.py).
 - That the quotas' counts, which triggers keep, are those of the rows (11).
 - That a small write or a prediction reads few rows of a large study (11, 12), and only on Postgres 15.
   test/reads.py counts them for four shapes of study, with no statistics, true ones and wrong ones.
