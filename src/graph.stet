@@ -92,3 +92,22 @@ pub fn Graph.listeners(self, network: Size, via: Via) -> [Size] {
 
   @neighbors[network].seeing_it_as(via)
 }
+
+// Returns `top` and all the networks below it: its customers, their customers and so on.
+pub fn Graph.cone(self, top: Size) -> List<Size> {
+  require top < @size()
+
+  var cone: List<Size> = [top], is_inside = List.filled(@size(), false), done: Size = 0
+  is_inside[top] = true
+  while done < cone.size {
+    for customer in @listeners(cone[done], :provider) {
+      if is_inside[customer] { continue }
+      is_inside[customer] = true
+      cone.push(customer)
+    }
+
+    done += 1
+  }
+
+  cone
+}
