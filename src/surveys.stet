@@ -77,7 +77,7 @@ spec fn meeting(study: Topology, pairs: [Pair], fate: Fate) -> Int {
   pairs.count(pair => fate_of(study, pair) == fate)
 }
 
-fn Totals.count(edit self, fate: Fate) {
+pub fn Totals.count(edit self, fate: Fate) {
   match fate {
     :at_home => @at_home += 1
     :abroad => @abroad += 1
@@ -238,7 +238,7 @@ fn explain(study: Topology, routes: Routes, at_home: Routes, from: Size) -> Deto
 // customer.
 pub type Effect = brought_home | sent_abroad | newly_connected
 
-table effect_of(before: Fate, after: Fate) -> Effect? {
+pub table effect_of(before: Fate, after: Fate) -> Effect? {
   :abroad      | :at_home            => :brought_home
   :at_home     | :abroad             => :sent_abroad
   :unreachable | :at_home or :abroad => :newly_connected
