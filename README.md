@@ -64,6 +64,7 @@ author may call the others.
 | `GET /routes/:from`, `GET /routes/:from/:to` | Predicts the path to every other network, or to one, and the countries that it passes through |
 | `GET /detours` | Counts the domestic pairs that stay at home, go abroad or are unreachable. Lists those that go abroad, each with a `reason`: `no_domestic_path` or `domestic_path_not_preferred` |
 | `GET /peering-preview/:a/:b` | Counts the pairs that would be `brought_home`, `sent_abroad` or `newly_connected`, and lists their paths before and after |
+| `GET /peering-ranking` | Lists each candidate that gains, the best first, as `{a, b, gain, brought_home, sent_abroad, newly_connected}`. Each page has the list's `total`, and the detours' totals as `before` |
 | `POST`, `GET /probes` | Adds `{name, asn}` and returns its token, or lists them |
 | `POST /probes/:id/token`, `DELETE /probes/:id` | Replaces its token, or deletes it |
 | `POST /observations` | Reports `{path: [asn, …]}`. Send an `idempotency-key` header so that a retry counts once |

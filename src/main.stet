@@ -14,6 +14,7 @@ import ./database
 import ./detours
 import ./networks
 import ./observations
+import ./peerings
 import ./predictions
 import ./probes
 import ./relationships
@@ -27,6 +28,7 @@ fn add_routes(edit router: http.Router<Identity>) {
   relationships.add_routes(edit router)
   predictions.add_routes(edit router)
   detours.add_routes(edit router)
+  peerings.add_routes(edit router)
   probes.add_routes(edit router)
   observations.add_routes(edit router)
   comparisons.add_routes(edit router)

@@ -7,7 +7,7 @@ import sql
 import tasks
 import server/access_test { Customer }
 import server/db { Schema }
-import server/scenarios { anonymous }
+import server/scenarios { Reply, TestClient, anonymous }
 import server/test_db
 import server/two_worlds
 import ./clients {
@@ -418,6 +418,112 @@ test "routes, detours and previews agree with the model on made-up studies" {
   })
 }
 
+// ## Rankings
+
+// AS6 is alone.
+//
+//        9 (US)
+//      /   |   \
+//     1    2    3     6
+//     |    |
+//     4    5
+fn add_study_a(researcher: TestClient) -> Text {
+  study = add_study(researcher)
+  _ = put_networks(researcher, study, ["1 CL", "2 CL", "3 CL", "4 CL", "5 CL", "6 CL", "9 US"])
+  _ = put_relationships(researcher, study, [
+    "9 provider_of 1", "9 provider_of 2", "9 provider_of 3", "1 provider_of 4", "2 provider_of 5",
+  ])
+  study
+}
+
+// AS2 reaches AS3 through a foreign customer.
+fn add_study_b(researcher: TestClient) -> Text {
+  study = add_study(researcher)
+  _ = put_networks(researcher, study, ["1 CL", "2 CL", "3 CL", "4 CL", "8 AR", "9 US"])
+  _ = put_relationships(researcher, study, [
+    "9 provider_of 1", "9 provider_of 2", "2 provider_of 8", "8 provider_of 3", "4 provider_of 1",
+    "4 provider_of 3",
+  ])
+  study
+}
+
+fn totals(at_home: Int, abroad: Int, unreachable: Int) -> Text {
+  json.object()
+    .int("at_home", at_home)
+    .int("abroad", abroad)
+    .int("unreachable", unreachable)
+    .finish()
+}
+
+fn item(a: Int, b: Int, gain: Int, sent_abroad: Int = 0, newly_connected: Int = 0) -> Text {
+  json.object()
+    .int("a", a)
+    .int("b", b)
+    .int("gain", gain)
+    .int("brought_home", gain + sent_abroad)
+    .int("sent_abroad", sent_abroad)
+    .int("newly_connected", newly_connected)
+    .finish()
+}
+
+fn expect_ranking(reply: Reply, before: Str, items: [Text]) {
+  expect reply.body == "\{\"before\":{before},\"total\":{items.size},\"items\":[{items.join(",")}]}"
+}
+
+test "a ranking has the highest gain first, and then the lower AS numbers, wherever a page ends" {
+  with_server(() => {
+    ann = add_researcher("ann")
+    ranking = "{add_study_a(ann)}/peering-ranking"
+    items = [
+      item(1, 2, 8),
+      item(1, 3, 4),
+      item(1, 5, 4),
+      item(2, 3, 4),
+      item(2, 4, 4),
+      item(3, 4, 2),
+      item(3, 5, 2),
+      item(4, 5, 2),
+    ]
+    expect_ranking(ann.get(ranking), totals(4, 16, 10), items)
+    for limit in 1..=9 {
+      expect all_items(ann, "{ranking}?limit={limit}") == items[..]
+    }
+
+    first = ann.get("{ranking}?limit=3")
+    second = ann.get("{ranking}?limit=3&after={first.text_at("next")}")
+    last = ann.get("{ranking}?limit=3&after={second.text_at("next")}")
+    for (page, size) in [(first, 3), (second, 3), (last, 2)] {
+      expect page.int_at("items.size") == size and page.int_at("total") == 8
+      expect page.json_at("before") == totals(4, 16, 10)
+    }
+
+    expect not last.contains("next") and not ann.get("{ranking}?limit=8").contains("next")
+    for bad in ["after=x", "after=1-2", "after=4-1-2-3", "after=4-0-2", "limit=0", "limit=x"] {
+      expect ann.get("{ranking}?{bad}").status() == 400
+    }
+  })
+}
+
+test "a ranking takes off what a peering sends abroad, and leaves out those that gain nothing" {
+  with_server(() => {
+    ann = add_researcher("ann")
+    study = add_study_b(ann)
+    expect_ranking(ann.get("{study}/peering-ranking"), totals(6, 4, 2), [
+      item(2, 4, 3, newly_connected: 2),
+      item(1, 2, 1, sent_abroad: 1),
+      item(2, 3, 1),
+    ])
+
+    _ = put_networks(ann, study, ["5 CL"])
+    _ = put_relationships(ann, study, ["3 provider_of 5"])
+    expect_ranking(ann.get("{study}/peering-ranking"), totals(12, 6, 2), [
+      item(2, 4, 4, newly_connected: 2),
+      item(2, 3, 2),
+    ])
+    expect_ranking(ann.get("{add_study(ann)}/peering-ranking"), totals(0, 0, 0), [])
+  })
+}
+
 // ## Probes
 
 test "a probe can't act as the researcher who has the same id" {
@@ -667,7 +773,7 @@ test "the quotas count just the rows that there are, whatever is written at once
   })
 }
 
-fn write_something(author: scenarios.TestClient, study: Str, seed: u64) -> Int {
+fn write_something(author: TestClient, study: Str, seed: u64) -> Int {
   var rng = random.new(seed)
   (a, b) = (1 + rng.below(6), 1 + rng.below(6))
   reply = match rng.below(8) {
@@ -707,7 +813,12 @@ fn set_up_researcher(name: Str) -> Customer {
   probe = add_probe(researcher, study, a, "{name}'s probe")
   _ = observe(probe, study, [a, abroad, b])
   _ = researcher.get("{study}/routes/{a}/{b}")
-  for list in ["{study}/routes/{a}", "{study}/detours", "{study}/peering-preview/{a}/{b}"] {
+  for list in [
+    "{study}/routes/{a}",
+    "{study}/detours",
+    "{study}/peering-preview/{a}/{b}",
+    "{study}/peering-ranking",
+  ] {
     _ = researcher.get("{list}?after={researcher.get("{list}?limit=1").text_at("next")}")
   }
 

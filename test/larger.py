@@ -81,7 +81,7 @@ def expect_preview(token, study, model, rng):
     a = rng.choice(model.domestic)
     others = rng.choice([model.domestic, model.countries])
     b = rng.choice([asn for asn in others if asn != a and asn not in model.sees[a]])
-    agreed = Study(model.home, model.countries, model.links + [(a, "peer_of", b)])
+    agreed = model.with_peering(a, b)
     expected = model.preview(agreed)
     assert all_pages(token, f"{study}/peering-preview/{a}/{b}", rng.randint(1, 9)) == expected
     assert call(token, f"{study}/detours")["totals"] == expected["before"]
@@ -90,6 +90,12 @@ def expect_preview(token, study, model, rng):
     add_links(token, study, [(b, "peer_of", a)])
     expect_detours(token, study, agreed, rng)
     return agreed
+
+
+def expect_ranking(token, study, model):
+    expected = model.ranking()
+    assert all_pages(token, f"{study}/peering-ranking", 7) == expected
+    met.update(f"ranked with {name}" for item in expected["items"] for name in item if item[name])
 
 
 def expect_verdicts(token, study, model, rng):
@@ -126,9 +132,12 @@ with new_service() as ann:
         study = add(ann, model)
         expect_routes(ann, study, model, rng)
         expect_detours(ann, study, model, rng)
+        if seed < 4:  # The model previews each candidate, which is slow.
+            expect_ranking(ann, study, model)
         for _ in range(3 if size < 500 else 1):
             model = expect_preview(ann, study, model, rng)
         expect_verdicts(ann, study, model, rng)
 
 kinds = ["customer", "peer", "provider", "long path", "no_domestic_path", "domestic_path_not_preferred"]
+kinds += [f"ranked with {effect}" for effect in EFFECTS.values()]
 assert all(met[kind] for kind in [*kinds, *EFFECTS.values(), *VERDICTS]), met

@@ -1,6 +1,7 @@
 """What the service should reply, worked out plainly from a whole study. It's written from SPEC.md
 and NOTES.md, knows networks only by their AS numbers, and leaves none of them out."""
 import collections
+import itertools
 import re
 
 VIAS = ["customer", "peer", "provider"]  # the best first
@@ -74,6 +75,22 @@ class Study:
         } for pair in self.pairs if self.fate(pair) != agreed.fate(pair)]
         counts = tally(EFFECTS.values(), (item["effect"] for item in items))
         return {**counts, "before": self.totals(), "after": agreed.totals(), "items": items}
+
+    def with_peering(self, a, b):
+        return Study(self.home, self.countries, self.links + [(a, "peer_of", b)])
+
+    def ranking(self):
+        """Previews each candidate in turn."""
+        items = []
+        for a, b in itertools.combinations(self.domestic, 2):
+            if b not in self.sees[a]:
+                preview = self.preview(self.with_peering(a, b))
+                gain = preview["brought_home"] - preview["sent_abroad"]
+                if gain > 0:
+                    counts = {name: preview[name] for name in EFFECTS.values()}
+                    items.append({"a": a, "b": b, "gain": gain, **counts})
+        items.sort(key=lambda item: (-item["gain"], item["a"], item["b"]))
+        return {"before": self.totals(), "total": len(items), "items": items}
 
     def verdict(self, path):
         steps = [self.sees.get(a, {}).get(b) for a, b in zip(path, path[1:])]

@@ -1,0 +1,88 @@
+// Puts the possible peerings in order of their gain.
+import json { Json }
+import ./forecasts { Effects, Forecast }
+import ./surveys { Totals }
+import ./terms { Asn }
+import ./topology { Topology }
+
+pub data Peering {
+  a: Asn,
+  b: Asn,
+  gain: Int,
+  brought_home: Int,
+  sent_abroad: Int,
+  newly_connected: Int,
+}
+
+fn Peering.new(a: Asn, b: Asn, effects: Effects) -> Peering {
+  Peering {
+    a,
+    b,
+    gain: Int(effects.brought_home) - effects.sent_abroad,
+    brought_home: effects.brought_home,
+    sent_abroad: effects.sent_abroad,
+    newly_connected: effects.newly_connected,
+  }
+}
+
+// Where a peering stands in a ranking. No two have the same place, so a page can end anywhere.
+pub data Place { gain: Int, a: Asn, b: Asn }
+
+fn Peering.place(self) -> Place { Place { gain: @gain, a: @a, b: @b } }
+
+fn Place.is_before(self, other: Place) -> Bool {
+  if @gain != other.gain { @gain > other.gain } else { (@a, @b) < (other.a, other.b) }
+}
+
+pub fn parse_after(text: Str) -> Place? {
+  (gain, rest) = text.cut('-')
+  (a, b) = (try rest).cut('-')
+  Place {
+    gain: try gain.to_int(),
+    a: try Asn.of(try a.to_int()),
+    b: try Asn.of(try (try b).to_int()),
+  }
+}
+
+fn write_after(place: Place) -> Text { "{place.gain}-{place.a}-{place.b}" }
+
+// One page of a ranking: the first `limit` peerings that come after `after`.
+pub data Window { after: Place?, limit: Int } where limit >= 1
+
+// Picks out a page from peerings that come in any order. There can be millions, too many to hold.
+type Shortlist { window: Window, items: List<Peering> = [], has_more: Bool = false }
+
+fn Shortlist.offer(edit self, peering: Peering) {
+  if @window.after is some(after) and not after.is_before(peering.place()) { return }
+
+  @items.insert(@items.partition_point(item => item.place().is_before(peering.place())), peering)
+  if @items.size > @window.limit {
+    @items.truncate(@window.limit)
+    @has_more = true
+  }
+}
+
+fn Shortlist.next(self) -> Text? {
+  last = try @items.last()
+  if @has_more { write_after(last.place()) } else { none }
+}
+
+pub data Ranking { before: Totals, total: Int, items: List<Peering>, next: Text? }
+pub Ranking is Json
+
+pub fn rank(study: Topology, window: Window) -> Ranking {
+  forecast = Forecast(study)
+  var page = Shortlist { window }, total = 0
+  for i, a in forecast.domestic {
+    for j in i + 1..forecast.domestic.size {
+      b = forecast.domestic[j]
+      peering = Peering(study.networks[a].asn, study.networks[b].asn, forecast.effects(i, j))
+      if peering.gain > 0 and study.graph.step(a, b) is none {
+        total += 1
+        page.offer(peering)
+      }
+    }
+  }
+
+  Ranking { before: forecast.totals, total, next: page.next(), items: page.items }
+}
