@@ -64,12 +64,17 @@ author may call the others.
 | `GET /routes/:from`, `GET /routes/:from/:to` | Predicts the path to every other network, or to one, and the countries that it passes through |
 | `GET /detours` | Counts the domestic pairs that stay at home, go abroad or are unreachable. Lists those that go abroad, each with a `reason`: `no_domestic_path` or `domestic_path_not_preferred` |
 | `GET /peering-preview/:a/:b` | Counts the pairs that would be `brought_home`, `sent_abroad` or `newly_connected`, and lists their paths before and after |
-| `GET /peering-ranking` | Lists each candidate that gains, the best first, as `{a, b, gain, brought_home, sent_abroad, newly_connected}`. Each page has the list's `total`, and the detours' totals as `before` |
+| `GET /peering-ranking?asn=&among=` | Lists each candidate that gains, the best first, as `{a, b, gain, brought_home, sent_abroad, newly_connected}`. Each page has the list's `total`, and the detours' totals as `before` |
 | `POST`, `GET /probes` | Adds `{name, asn}` and returns its token, or lists them |
 | `POST /probes/:id/token`, `DELETE /probes/:id` | Replaces its token, or deletes it |
 | `POST /observations` | Reports `{path: [asn, …]}`. Send an `idempotency-key` header so that a retry counts once |
 | `GET /observations?probe_id=`, `DELETE /observations/:id` | Lists each with its prediction and verdict, or deletes one |
 | `GET /comparison?probe_id=` | Counts the verdicts |
+
+A *candidate* is two domestic networks that have no relationship, and its *gain* is its preview's
+`brought_home` minus `sent_abroad`. Among equal gains, the lower `a` comes first, and then the lower
+`b`. `asn=4` keeps the candidates that include that network, and `among=3,4,5` those with both networks
+in a list of 2 to 500. Either way, the counts and totals cover all the domestic pairs.
 
 | Verdict | The observed path |
 |-|-|

@@ -524,6 +524,56 @@ test "a ranking takes off what a peering sends abroad, and leaves out those that
   })
 }
 
+test "a filter chooses a ranking's candidates, and leaves its counts and totals alone" {
+  with_server(() => {
+    ann = add_researcher("ann")
+    ranking = "{add_study_a(ann)}/peering-ranking"
+    cases: List<(Str, List<Text>)> = [
+      ("asn=4", [item(2, 4, 4), item(3, 4, 2), item(4, 5, 2)]),
+      ("among=5,3,4", [item(3, 4, 2), item(3, 5, 2), item(4, 5, 2)]),
+      ("among=5,3,4&asn=3", [item(3, 4, 2), item(3, 5, 2)]),
+      ("among=2,1", [item(1, 2, 8)]),
+      ("asn=6", []),
+      ("asn=1&among=3,4", []),
+    ]
+    for (filter, items) in cases {
+      expect_ranking(ann.get("{ranking}?{filter}"), totals(4, 16, 10), items)
+      expect all_items(ann, "{ranking}?{filter}&limit=1") == items
+    }
+  })
+}
+
+test "a filter is refused if it's malformed, or else names a missing network, or else a foreign one" {
+  with_server(() => {
+    ann = add_researcher("ann")
+    study = add_study_a(ann)
+    _ = put_networks(ann, study, ["10 BR"])  // No domestic network depends on this one.
+    route = "{study}/peering-ranking"
+    for bad in [
+      "among=3", "among=3,3", "among=3,03", "among=3,x", "among=3,4,", "among=0,3", "among=",
+      "among=3,4294967296", "among=1,2&among=3,4", "asn=x", "asn=0", "asn=", "asn=77&among=3",
+      "among=9,77,9",
+    ] {
+      expect ann.get("{route}?{bad}").status() == 400
+    }
+
+    for missing in ["asn=77", "among=9,77", "asn=9&among=1,77", "asn=77&among=1,9"] {
+      expect ann.get("{route}?{missing}").status() == 404
+    }
+
+    for foreign in ["asn=9", "among=1,9", "asn=10", "asn=9&among=1,2"] {
+      reply = ann.get("{route}?{foreign}")
+      expect reply.status() == 422 and reply.text_at("code") == "not_domestic"
+    }
+
+    // These are as long as AS numbers get.
+    many = List.filled_by(501, i => "{4_294_967_295 - i}")
+    expect ann.get("{route}?among={many[..500].join(",")}").status() == 404
+    expect ann.get("{route}?among={many.join(",")}").status() == 400
+    expect ann.get("{study}/peering-ranking?asn=77&after=x").status() == 400
+  })
+}
+
 // ## Probes
 
 test "a probe can't act as the researcher who has the same id" {

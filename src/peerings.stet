@@ -6,8 +6,11 @@ import server/owned
 import server/verbs { Verbs }
 import ./access { Author, Identity }
 import ./loading
-import ./rankings { Ranking, Window }
-import ./terms
+import ./rankings { Filter, Ranking, Window }
+import ./terms { Asn, parse_asn }
+import ./topology { Topology }
+
+const max_among = 500
 
 pub fn add_routes(edit router: http.Router<Identity>) {
   router.with(terms.analysis_limits, group => {
@@ -24,8 +27,53 @@ fn window_of(paging: Paging) -> Window {
   Window { after, limit: wanted.limit }
 }
 
-fn list_ranking(author: Author, request: http.Request, paging: Paging) -> Ranking {
-  window = window_of(paging)
-  study = db.snapshot(tx => loading.load_above(author, edit tx, loading.domestic(author, edit tx)))
-  request.compute(() => rankings.rank(study, window))
+// An empty value is refused, since an answer for the whole study could pass for a filtered one.
+data FilterQuery { asn: Asn? = none, among: Text? = none }
+FilterQuery is http.Query { null_is_none = false }
+
+fn filter_of(query: FilterQuery) -> Filter {
+  text = query.among else return Filter { asn: query.asn }
+  var among = Set<Asn>()
+  for part in text.split(',') {
+    asn = parse_asn(part) else fail error.bad_request("`among` has to be AS numbers, with commas")
+    if among.has(asn) { fail error.bad_request("AS{asn} is listed twice") }
+    among.add(asn)
+  }
+
+  if not 2 <= among.size <= max_among {
+    fail error.bad_request("`among` has to list 2 to {max_among} networks")
+  }
+
+  Filter { asn: query.asn, among }
+}
+
+// Loads what the domestic pairs depend on. The filter may only name domestic networks.
+fn load(author: Author, filter: Filter) -> Topology {
+  var named = List<Int>()
+  if filter.asn is some(asn) { named.push(asn) }
+  if filter.among is some(among) {
+    for asn in among { named.push(asn) }
+  }
+
+  study = db.snapshot(tx => {
+    loading.load_above(author, edit tx, loading.domestic(author, edit tx) + named)
+  })
+
+  networks = named.map(asn => study.networks[error.found(study.number_of(asn))])
+  if networks.first_where(network => network.country != study.home) is some(foreign) {
+    fail error.new(422, "AS{foreign.asn} isn't in the study's country", code: "not_domestic")
+  }
+
+  study
+}
+
+fn list_ranking(
+  author: Author,
+  request: http.Request,
+  query: FilterQuery,
+  paging: Paging,
+) -> Ranking {
+  (filter, window) = (filter_of(query), window_of(paging))
+  study = load(author, filter)
+  request.compute(() => rankings.rank(study, filter, window))
 }

@@ -2,7 +2,7 @@
 import json { Json }
 import ./forecasts { Effects, Forecast }
 import ./surveys { Totals }
-import ./terms { Asn }
+import ./terms { Asn, parse_asn }
 import ./topology { Topology }
 
 pub data Peering {
@@ -25,6 +25,15 @@ fn Peering.new(a: Asn, b: Asn, effects: Effects) -> Peering {
   }
 }
 
+// Which candidates to consider: those that include `asn`, and have both networks in `among`.
+pub data Filter { asn: Asn? = none, among: Set<Asn>? = none }
+
+fn Filter.keeps(self, a: Asn, b: Asn) -> Bool {
+  if @asn is some(asn) and a != asn and b != asn { return false }
+  among = @among else return true
+  among.has(a) and among.has(b)
+}
+
 // Where a peering stands in a ranking. No two have the same place, so a page can end anywhere.
 pub data Place { gain: Int, a: Asn, b: Asn }
 
@@ -37,11 +46,7 @@ fn Place.is_before(self, other: Place) -> Bool {
 pub fn parse_after(text: Str) -> Place? {
   (gain, rest) = text.cut('-')
   (a, b) = (try rest).cut('-')
-  Place {
-    gain: try gain.to_int(),
-    a: try Asn.of(try a.to_int()),
-    b: try Asn.of(try (try b).to_int()),
-  }
+  Place { gain: try gain.to_int(), a: try parse_asn(a), b: try parse_asn(try b) }
 }
 
 fn write_after(place: Place) -> Text { "{place.gain}-{place.a}-{place.b}" }
@@ -70,14 +75,16 @@ fn Shortlist.next(self) -> Text? {
 pub data Ranking { before: Totals, total: Int, items: List<Peering>, next: Text? }
 pub Ranking is Json
 
-pub fn rank(study: Topology, window: Window) -> Ranking {
+pub fn rank(study: Topology, filter: Filter, window: Window) -> Ranking {
   forecast = Forecast(study)
   var page = Shortlist { window }, total = 0
   for i, a in forecast.domestic {
     for j in i + 1..forecast.domestic.size {
       b = forecast.domestic[j]
       peering = Peering(study.networks[a].asn, study.networks[b].asn, forecast.effects(i, j))
-      if peering.gain > 0 and study.graph.step(a, b) is none {
+      if peering.gain > 0
+          and filter.keeps(peering.a, peering.b)
+          and study.graph.step(a, b) is none {
         total += 1
         page.offer(peering)
       }

@@ -11,6 +11,8 @@ pub type Country = Text
 // A network's autonomous system number. 0 is reserved.
 pub type Asn = Int where 1 <= it <= 4_294_967_295
 
+pub fn parse_asn(text: Str) -> Asn? { Asn.of(try text.to_int()) }
+
 // For routes that take a list of rows. A body this large holds about 25,000 relationships.
 pub const batch_limits = http.Options { max_body: 1 << 20, cpu: 2s }
 
