@@ -3,8 +3,8 @@
 An HTTP service on Postgres. Researchers enter who buys transit from whom and who peers, and probes
 report the paths that they see. The service predicts each network's route to every other, compares
 that with the observations, lists the Chilean pairs whose traffic detours abroad, and previews how
-many a new peering would bring home. NOTES.md has the rules, and the choices made where SPEC.md is
-silent.
+many a new peering would bring home. It also ranks all the possible peerings, and plans which to make
+first. NOTES.md has the rules, and the choices made where SPEC.md is silent.
 
 ## Running it
 Postgres 14 or later has to be installed. This serves http://127.0.0.1:8080, on a development
@@ -36,6 +36,8 @@ In a shell with the same ADMIN_TOKEN, enter two Chilean networks that share a pr
     api "$ann" /studies/1/routes/1/2           # the path is [1,9,2]
     api "$ann" /studies/1/detours              # both directions go abroad
     api "$ann" /studies/1/peering-preview/1/2  # "brought_home":2
+    api "$ann" /studies/1/peering-ranking      # 1 with 2 is the only candidate, with "gain":2
+    api "$ann" /studies/1/peering-plan         # one step, after which no pair goes abroad
 
     probe=$(api "$ann" /studies/1/probes '{"name": "Santiago", "asn": 1}' | token)
     api "$probe" /studies/1/observations '{"path": [1, 9, 2]}'
@@ -65,6 +67,7 @@ author may call the others.
 | `GET /detours` | Counts the domestic pairs that stay at home, go abroad or are unreachable. Lists those that go abroad, each with a `reason`: `no_domestic_path` or `domestic_path_not_preferred` |
 | `GET /peering-preview/:a/:b` | Counts the pairs that would be `brought_home`, `sent_abroad` or `newly_connected`, and lists their paths before and after |
 | `GET /peering-ranking?asn=&among=` | Lists each candidate that gains, the best first, as `{a, b, gain, brought_home, sent_abroad, newly_connected}`. Each page has the list's `total`, and the detours' totals as `before` |
+| `GET /peering-plan?steps=&asn=&among=` | Proposes up to `steps` agreements (1 to 20, and 5 unless it's given), as `{before, steps, after}`. A step has a ranking's fields and its own `after` totals |
 | `POST`, `GET /probes` | Adds `{name, asn}` and returns its token, or lists them |
 | `POST /probes/:id/token`, `DELETE /probes/:id` | Replaces its token, or deletes it |
 | `POST /observations` | Reports `{path: [asn, …]}`. Send an `idempotency-key` header so that a retry counts once |
@@ -75,6 +78,10 @@ A *candidate* is two domestic networks that have no relationship, and its *gain*
 `brought_home` minus `sent_abroad`. Among equal gains, the lower `a` comes first, and then the lower
 `b`. `asn=4` keeps the candidates that include that network, and `among=3,4,5` those with both networks
 in a list of 2 to 500. Either way, the counts and totals cover all the domestic pairs.
+
+Each step of a plan is the candidate that would head the ranking if the earlier steps had been entered,
+and the plan ends early when none gains. It goes step by step, so another set of agreements may do
+better.
 
 | Verdict | The observed path |
 |-|-|

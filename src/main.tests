@@ -548,7 +548,7 @@ test "a filter is refused if it's malformed, or else names a missing network, or
     ann = add_researcher("ann")
     study = add_study_a(ann)
     _ = put_networks(ann, study, ["10 BR"])  // No domestic network depends on this one.
-    route = "{study}/peering-ranking"
+    route = "{study}/{each("peering-ranking", "peering-plan")}"
     for bad in [
       "among=3", "among=3,3", "among=3,03", "among=3,x", "among=3,4,", "among=0,3", "among=",
       "among=3,4294967296", "among=1,2&among=3,4", "asn=x", "asn=0", "asn=", "asn=77&among=3",
@@ -571,6 +571,95 @@ test "a filter is refused if it's malformed, or else names a missing network, or
     expect ann.get("{route}?among={many[..500].join(",")}").status() == 404
     expect ann.get("{route}?among={many.join(",")}").status() == 400
     expect ann.get("{study}/peering-ranking?asn=77&after=x").status() == 400
+  })
+}
+
+// ## Plans
+
+// Each step is a ranking's item, and the totals after it.
+fn expect_plan(reply: Reply, before: Str, steps: [(Text, Text)]) {
+  listed = steps.map(((peering, after)) => "{peering.trim_suffix("}")},\"after\":{after}}")
+  after = if steps.last() is some((_, last)) { last[..] } else { before }
+  expect reply.body == "\{\"before\":{before},\"steps\":[{listed.join(",")}],\"after\":{after}}"
+}
+
+test "a plan counts each step with the earlier ones entered, and saves none of them" {
+  with_server(() => {
+    ann = add_researcher("ann")
+    study = add_study_a(ann)
+    shown = ["relationships", "detours"].map(list => ann.get("{study}/{list}").body)
+    steps = [
+      (item(1, 2, 8), totals(12, 8, 10)),
+      (item(1, 3, 4), totals(16, 4, 10)),
+      (item(2, 3, 4), totals(20, 0, 10)),
+    ]
+    expect_plan(ann.get("{study}/peering-plan"), totals(4, 16, 10), steps)
+    expect_plan(ann.get("{study}/peering-plan?steps=20"), totals(4, 16, 10), steps)
+    expect_plan(ann.get("{study}/peering-plan?steps=2"), totals(4, 16, 10), steps[..2])
+    expect ann.get("{study}/peering-ranking").int_at("total") == 8
+    expect ["relationships", "detours"].map(list => ann.get("{study}/{list}").body) == shown
+
+    _ = put_relationships(ann, study, ["1 peer_of 2", "1 peer_of 3", "2 peer_of 3"])
+    expect ann.get("{study}/detours").json_at("totals") == totals(20, 0, 10)
+    expect_ranking(ann.get("{study}/peering-ranking"), totals(20, 0, 10), [])
+    expect_plan(ann.get("{study}/peering-plan"), totals(20, 0, 10), [])
+  })
+}
+
+test "a plan keeps to its filter, and ends when no candidate gains" {
+  with_server(() => {
+    ann = add_researcher("ann")
+    (a, b) = (add_study_a(ann), add_study_b(ann))
+    expect_plan(ann.get("{a}/peering-plan?asn=4"), totals(4, 16, 10), [
+      (item(2, 4, 4), totals(8, 12, 10)),
+      (item(3, 4, 2), totals(10, 10, 10)),
+    ])
+    expect_plan(ann.get("{a}/peering-plan?among=5,3,4&asn=3"), totals(4, 16, 10), [
+      (item(3, 4, 2), totals(6, 14, 10)),
+      (item(3, 5, 2), totals(8, 12, 10)),
+    ])
+    expect_plan(ann.get("{a}/peering-plan?asn=6"), totals(4, 16, 10), [])
+
+    _ = put_networks(ann, b, ["5 CL"])
+    _ = put_relationships(ann, b, ["3 provider_of 5"])
+    expect_plan(ann.get("{b}/peering-plan"), totals(12, 6, 2), [
+      (item(2, 4, 4, newly_connected: 2), totals(18, 2, 0)),
+    ])
+  })
+}
+
+test "a plan has 1 to 20 steps, and 5 unless it's told" {
+  with_server(() => {
+    ann = add_researcher("ann")
+    study = add_study(ann)
+    _ = put_networks(ann, study, ["9 US"])
+    for asn in 1..=7 {
+      _ = put_networks(ann, study, ["{asn} CL"])
+      _ = put_relationships(ann, study, ["9 provider_of {asn}"])
+    }
+
+    for (query, size) in [("", 5), ("?steps=1", 1), ("?steps=20", 20)] {
+      expect ann.get("{study}/peering-plan{query}").int_at("steps.size") == size
+    }
+
+    for bad in ["steps=0", "steps=21", "steps=x", "steps=", "steps=0&asn=77"] {
+      expect ann.get("{study}/peering-plan?{bad}").status() == 400
+    }
+  })
+}
+
+test "only a study's author gets its ranking or its plan, whatever the query" {
+  with_server(() => {
+    (ann, bo) = (add_researcher("ann"), add_researcher("bo"))
+    study = add_study_a(ann)
+    callers = [(bo, 404), (admin(), 403), (add_probe(ann, study, 1), 403), (anonymous(), 401)]
+    for route in ["peering-ranking", "peering-plan"] {
+      for query in ["", "?asn=9", "?asn=77", "?among=3"] {
+        for (caller, status) in callers {
+          expect caller.get("{study}/{route}{query}").status() == status
+        }
+      }
+    }
   })
 }
 
@@ -871,6 +960,8 @@ fn set_up_researcher(name: Str) -> Customer {
   ] {
     _ = researcher.get("{list}?after={researcher.get("{list}?limit=1").text_at("next")}")
   }
+
+  _ = researcher.get("{study}/peering-plan?asn={a}&among={a},{b}")
 
   Customer {
     people: [researcher, probe],

@@ -6,6 +6,7 @@ import server/owned
 import server/verbs { Verbs }
 import ./access { Author, Identity }
 import ./loading
+import ./plans { Plan }
 import ./rankings { Filter, Ranking, Window }
 import ./terms { Asn, parse_asn }
 import ./topology { Topology }
@@ -15,6 +16,7 @@ const max_among = 500
 pub fn add_routes(edit router: http.Router<Identity>) {
   router.with(terms.analysis_limits, group => {
     group.read("GET /studies/:study/peering-ranking", list_ranking)
+    group.read("GET /studies/:study/peering-plan", show_plan)
   })
 }
 
@@ -76,4 +78,13 @@ fn list_ranking(
   (filter, window) = (filter_of(query), window_of(paging))
   study = load(author, filter)
   request.compute(() => rankings.rank(study, filter, window))
+}
+
+type StepCount = Int where 1 <= it <= 20
+data PlanQuery is http.Query { steps: StepCount = 5 }
+
+fn show_plan(author: Author, request: http.Request, query: FilterQuery, wanted: PlanQuery) -> Plan {
+  filter = filter_of(query)
+  study = load(author, filter)
+  request.compute(() => plans.plan(study, filter, wanted.steps))
 }

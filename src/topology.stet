@@ -103,7 +103,7 @@ pub fn Topology.with_peering(self, a: Size, b: Size) -> Topology {
 
   var agreed = copy @graph
   agreed.add(Link { a, kind: :peer_of, b })
-  Topology { ..self, graph: agreed }
+  Topology { ..copy self, graph: agreed }
 }
 
 pub spec fn Topology.is_too_large(self, destinations: Int) -> Bool {

@@ -98,6 +98,14 @@ def expect_ranking(token, study, model):
     met.update(f"ranked with {name}" for item in expected["items"] for name in item if item[name])
 
 
+def expect_plan(token, study, model):
+    """Each step costs the model a ranking, so this has few candidates."""
+    among = model.domestic[::4]
+    expected = model.plan(3, among)
+    assert call(token, f"{study}/peering-plan?steps=3&among={','.join(map(str, among))}") == expected
+    met["whole plan" if len(expected["steps"]) == 3 else "short plan"] += 1
+
+
 def expect_verdicts(token, study, model, rng):
     """Reports a predicted path, each neighbor's, and each of those with a hop changed."""
     source, to = rng.sample(model.domestic, 2)
@@ -134,10 +142,12 @@ with new_service() as ann:
         expect_detours(ann, study, model, rng)
         if seed < 4:  # The model previews each candidate, which is slow.
             expect_ranking(ann, study, model)
+        if size < 100:
+            expect_plan(ann, study, model)
         for _ in range(3 if size < 500 else 1):
             model = expect_preview(ann, study, model, rng)
         expect_verdicts(ann, study, model, rng)
 
 kinds = ["customer", "peer", "provider", "long path", "no_domestic_path", "domestic_path_not_preferred"]
-kinds += [f"ranked with {effect}" for effect in EFFECTS.values()]
+kinds += [f"ranked with {effect}" for effect in EFFECTS.values()] + ["whole plan", "short plan"]
 assert all(met[kind] for kind in [*kinds, *EFFECTS.values(), *VERDICTS]), met

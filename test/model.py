@@ -79,10 +79,10 @@ class Study:
     def with_peering(self, a, b):
         return Study(self.home, self.countries, self.links + [(a, "peer_of", b)])
 
-    def ranking(self):
+    def ranking(self, among=None):
         """Previews each candidate in turn."""
         items = []
-        for a, b in itertools.combinations(self.domestic, 2):
+        for a, b in itertools.combinations(among or self.domestic, 2):
             if b not in self.sees[a]:
                 preview = self.preview(self.with_peering(a, b))
                 gain = preview["brought_home"] - preview["sent_abroad"]
@@ -91,6 +91,13 @@ class Study:
                     items.append({"a": a, "b": b, "gain": gain, **counts})
         items.sort(key=lambda item: (-item["gain"], item["a"], item["b"]))
         return {"before": self.totals(), "total": len(items), "items": items}
+
+    def plan(self, most, among=None):
+        study, steps = self, []
+        while len(steps) < most and (items := study.ranking(among)["items"]):
+            study = study.with_peering(items[0]["a"], items[0]["b"])
+            steps.append({**items[0], "after": study.totals()})
+        return {"before": self.totals(), "steps": steps, "after": study.totals()}
 
     def verdict(self, path):
         steps = [self.sees.get(a, {}).get(b) for a, b in zip(path, path[1:])]
