@@ -1,23 +1,38 @@
 import random
 import ./pairs { Window }
 import ./relationships { Relationship }
-import ./topology { Network }
+import ./topology { Network, Topology }
 
-test "a forecast has each preview's counts, and the detours' totals" {
+test "a forecast has each preview's counts and the detours' totals, as peerings are added" {
   for seed in 0..150 {
-    study = draw(u64(seed))
-    (forecast, window) = (Forecast(study), Window { after: none, limit: 1 })
-    expect forecast.totals == surveys.detours(study, window).totals
-    for i, a in forecast.domestic {
-      for j, b in forecast.domestic[..i] {
-        if study.graph.step(a, b) is not none { continue }
-        (effects, preview) = (forecast.effects(i, j), surveys.preview(study, a, b, window))
-        expect effects.brought_home == preview.brought_home
-        expect effects.sent_abroad == preview.sent_abroad
-        expect effects.newly_connected == preview.newly_connected
-      }
+    var study = draw(u64(seed)), rng = random.new(u64(seed))
+    var region = Region(study)
+    for _ in 0..3 {
+      candidates = expect_as_previewed(Forecast(region), study)
+      (i, j) = rng.choice(candidates) else break
+      region.add_peering(i, j)
+      study = study.with_peering(study.domestic()[i], study.domestic()[j])
     }
   }
+}
+
+// Returns the candidates that it tried.
+fn expect_as_previewed(forecast: Forecast, study: Topology) -> List<(Size, Size)> {
+  (domestic, window) = (study.domestic(), Window { after: none, limit: 1 })
+  expect forecast.totals == surveys.detours(study, window).totals
+  var candidates = List<(Size, Size)>()
+  for i, a in domestic {
+    for j, b in domestic[..i] {
+      if study.graph.step(a, b) is not none { continue }
+      (effects, preview) = (forecast.effects(i, j), surveys.preview(study, a, b, window))
+      expect effects.brought_home == preview.brought_home
+      expect effects.sent_abroad == preview.sent_abroad
+      expect effects.newly_connected == preview.newly_connected
+      candidates.push((i, j))
+    }
+  }
+
+  candidates
 }
 
 // Its providers may form rings, and a foreign network may be a domestic one's customer.

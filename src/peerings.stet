@@ -8,6 +8,7 @@ import ./access { Author, Identity }
 import ./loading
 import ./plans { Plan }
 import ./rankings { Filter, Ranking, Window }
+import ./regions { Region }
 import ./terms { Asn, parse_asn }
 import ./topology { Topology }
 
@@ -77,7 +78,7 @@ fn list_ranking(
 ) -> Ranking {
   (filter, window) = (filter_of(query), window_of(paging))
   study = load(author, filter)
-  request.compute(() => rankings.rank(study, filter, window))
+  request.compute(() => rankings.rank(Region(study), filter, window))
 }
 
 type StepCount = Int where 1 <= it <= 20
@@ -86,5 +87,5 @@ data PlanQuery is http.Query { steps: StepCount = 5 }
 fn show_plan(author: Author, request: http.Request, query: FilterQuery, wanted: PlanQuery) -> Plan {
   filter = filter_of(query)
   study = load(author, filter)
-  request.compute(() => plans.plan(study, filter, wanted.steps))
+  request.compute(() => plans.plan(Region(study), filter, wanted.steps))
 }

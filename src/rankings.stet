@@ -1,9 +1,9 @@
 // Puts the possible peerings in order of their gain.
 import json { Json }
 import ./forecasts { Effects, Forecast }
+import ./regions { Region }
 import ./surveys { Totals }
 import ./terms { Asn, parse_asn }
-import ./topology { Topology }
 
 pub data Peering {
   a: Asn,
@@ -75,12 +75,12 @@ fn Shortlist.next(self) -> Text? {
 pub data Ranking { before: Totals, total: Int, items: List<Peering>, next: Text? }
 pub Ranking is Json
 
-pub fn rank(study: Topology, filter: Filter, window: Window) -> Ranking {
-  forecast = Forecast(study)
+pub fn rank(region: Region, filter: Filter, window: Window) -> Ranking {
+  (study, forecast) = (region.study, Forecast(region))
   var page = Shortlist { window }, total = 0
-  for i, a in forecast.domestic {
-    for j in i + 1..forecast.domestic.size {
-      b = forecast.domestic[j]
+  for i in 0..region.cones.size {
+    for j in i + 1..region.cones.size {
+      (a, b) = (region.cones[i].top, region.cones[j].top)
       peering = Peering(study.networks[a].asn, study.networks[b].asn, forecast.effects(i, j))
       if peering.gain > 0
           and filter.keeps(peering.a, peering.b)

@@ -5,25 +5,25 @@ import ./graph { Link }
 fn expect_as_searched(links: [Link], foreign: [Bool]) {
   var graph = Graph(foreign.size)
   for link in links { graph.add(link) }
-  for to in 0..graph.size() {
-    routes = routing.routes_to(graph, to)
-    var outlook = Outlook(routes, foreign)
-    for top in 0..graph.size() {
-      if has_customer_route(routes, top) { continue }
+  all: List<Size> = List.filled_by(graph.size(), network => network)
+  var outlook = Outlook(graph, foreign)
+  for to in all {
+    outlook.load(all, ways_of(routing.routes_to(graph, to), foreign, all))
+    for top in all {
+      if outlook.has_customer_route(top) { continue }
       outlook.focus_on(top, graph.cone(top))
-      for peer in 0..graph.size() {
+      for peer in all {
         var agreed = copy graph
         agreed.add(Link { a: top, kind: :peer_of, b: peer })
-        searched = routing.routes_to(agreed, to)
-        found = List.filled_by(graph.size(), source => {
-          if would_switch(routes, top, peer) {
+        found = all.map(source => {
+          if outlook.would_switch(top, peer) {
             outlook.way_after(peer, source)
           } else {
             outlook.now[source]
           }
         })
 
-        expect found == Outlook(searched, foreign).now
+        expect found == ways_of(routing.routes_to(agreed, to), foreign, all)
       }
     }
   }
