@@ -51,7 +51,7 @@ None.
   deletes some observations, or that probe.
 - A question gets 422 if its destinations, times the networks and links that they depend on, are over
   3 billion. A preview counts double. A comparison counts each destination once, however many
-  observations repeat it. Rankings and plans have a limit of their own.
+  observations repeat it. Rankings and plans have a limit of their own, in README.md.
 - A question that takes over a minute gets 504.
 - The ids of studies, probes and observations come from counters that everyone shares. The gaps in my
   own may show how many others have added, though not who or what.

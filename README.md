@@ -83,6 +83,16 @@ Each step of a plan is the candidate that would head the ranking if the earlier 
 and the plan ends early when none gains. It goes step by step, so another set of agreements may do
 better.
 
+Both routes refuse a study at once, with 422 `too_large`, if *domestic* × (*size* + 40 × *cones*) is
+over 600 million, whatever the filters and steps:
+- *domestic* is the number of domestic networks.
+- *size* counts those and all the networks above them (their providers, and so on up), and the
+  relationships among them all. No other network counts.
+- *cones* adds up the domestic networks' customer cones. A cone is a network and all that are below it,
+  and each of those counts once, and once more for each of its providers.
+
+400 domestic networks in three tiers have cones of about 7,000, so they fit under the whole internet.
+
 | Verdict | The observed path |
 |-|-|
 | `matches` | is the predicted one |

@@ -44,6 +44,9 @@ def run(token):
     assert totals["at_home"] + totals["abroad"] == 500 * 499
     preview = call(token, f"{study}/peering-preview/99800/100000")
     assert preview["brought_home"] == 2 and preview["before"] == totals
+    best = call(token, f"{study}/peering-ranking")["items"][0]
+    assert best["brought_home"] == call(token, f"{study}/peering-preview/{best['a']}/{best['b']}")["brought_home"]
+    assert call(token, f"{study}/peering-plan?steps=20")["before"] == totals
 
     # A request for each observation would take minutes, so the rest are put there directly. Each is
     # as long as a path can be.
@@ -62,6 +65,8 @@ def run(token):
     enter(token, study, "networks", [network(n, "CL") for n in range(1, NETWORKS + 1)])
     assert call(token, f"{study}/detours", status=422)["code"] == "too_large"
     assert call(token, f"{study}/peering-preview/99800/100000", status=422)["code"] == "too_large"
+    assert call(token, f"{study}/peering-ranking", status=422)["code"] == "too_large"
+    assert call(token, f"{study}/peering-plan", status=422)["code"] == "too_large"
     assert call(token, f"{study}/routes/99800/100000")["abroad"] == []
 
     # With its quota of probes too, it's deleted at the first try.
