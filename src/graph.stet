@@ -93,14 +93,62 @@ pub fn Graph.listeners(self, network: Size, via: Via) -> [Size] {
   @neighbors[network].seeing_it_as(via)
 }
 
+// Whether `cone` has `top`, and the customers of each network that it has.
+pub spec fn Graph.is_cone(self, top: Size, cone: [Size]) -> Bool {
+  cone.has(top) and every network in cone {
+    network < @size() and every customer in 0..@size() {
+      if is_step(@links, customer, :provider, network) { cone.has(customer) }
+    }
+  }
+}
+
+// Whether `networks` has those of the cone, and their providers.
+pub spec fn Graph.surrounds(self, networks: [Size], cone: [Size]) -> Bool {
+  every network in cone {
+    networks.has(network) and every provider in 0..@size() {
+      if is_step(@links, network, :provider, provider) { networks.has(provider) }
+    }
+  }
+}
+
+// Whether `agreed` is this graph with a and b as peers, whichever way around that's written.
+pub spec fn Graph.is_peered_in(self, agreed: Graph, a: Size, b: Size) -> Bool {
+  agreed.size() == @size() and every from in 0..@size() {
+    every to in 0..@size() {
+      every via: Via {
+        is_step(agreed.links, from, via, to)
+          == (is_step(@links, from, via, to) or (via == :peer and ((from == a and to == b) or (from == b and to == a))))
+      }
+    }
+  }
+}
+
 // Returns `top` and all the networks below it: its customers, their customers and so on.
 pub fn Graph.cone(self, top: Size) -> List<Size> {
   require top < @size()
+  claim @is_cone(top, result)
 
   var cone: List<Size> = [top], is_inside = List.filled(@size(), false), done: Size = 0
   is_inside[top] = true
   while done < cone.size {
-    for customer in @listeners(cone[done], :provider) {
+    invariant is_inside.size == @size() and done <= cone.size and cone.has(top)
+    invariant every network in cone { network < @size() }
+    invariant every network, is_listed in is_inside { is_listed == cone.has(network) }
+    invariant every network in cone[..done] {
+      every customer in 0..@size() {
+        if is_step(@links, customer, :provider, network) { is_inside[customer] }
+      }
+    }
+
+    spec (before, was_inside) = (cone, is_inside)
+    customers = @listeners(cone[done], :provider)
+    for at, customer in customers {
+      invariant is_inside.size == @size() and before.is_prefix_of(cone)
+      invariant every network in cone { network < @size() }
+      invariant every network, is_listed in is_inside { is_listed == cone.has(network) }
+      invariant every network, is_listed in was_inside { if is_listed { is_inside[network] } }
+      invariant every seen in customers[..at] { is_inside[seen] }
+
       if is_inside[customer] { continue }
       is_inside[customer] = true
       cone.push(customer)

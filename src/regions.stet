@@ -3,7 +3,6 @@
 // plan has.
 import error
 import ./rerouting { Outlook, Way }
-import ./routing
 import ./topology { Topology }
 
 // For each domestic destination, the whole graph is searched once, and each cone twice for each of
@@ -37,7 +36,7 @@ pub fn Region.new(take study: Topology) -> Region {
 
   networks = reached.keys()
   ways =
-    domestic.map(to => rerouting.ways_of(routing.routes_to(study.graph, to), foreign, networks))
+    domestic.map(to => rerouting.ways_to(study.graph, foreign, to, networks))
   Region { study, foreign, cones, networks, ways }
 }
 

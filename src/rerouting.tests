@@ -8,7 +8,7 @@ fn expect_as_searched(links: [Link], foreign: [Bool]) {
   all: List<Size> = List.filled_by(graph.size(), network => network)
   var outlook = Outlook(graph, foreign)
   for to in all {
-    outlook.load(all, ways_of(routing.routes_to(graph, to), foreign, all))
+    outlook.load(all, ways_to(graph, foreign, to, all))
     for top in all {
       if outlook.has_customer_route(top) { continue }
       outlook.focus_on(top, graph.cone(top))
@@ -23,7 +23,7 @@ fn expect_as_searched(links: [Link], foreign: [Bool]) {
           }
         })
 
-        expect found == ways_of(routing.routes_to(agreed, to), foreign, all)
+        expect found == ways_to(agreed, foreign, to, all)
       }
     }
   }

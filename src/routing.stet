@@ -351,6 +351,29 @@ proof fn meets_along(best: [Route?], is_marked: [Bool], path: [Size]) {
   if path.size > 1 { meets_along(best, is_marked, path[1..]) }
 }
 
+// Whether there's a path from `source`, and it includes a marked network.
+pub spec fn Routes.has_marked(self, is_marked: [Bool], source: Size) -> Bool {
+  opaque
+  source < @size() and @path(source) is some(path) and path.any(network => is_marked.get(network) == true)
+}
+
+pub proof fn marks_follow_the_next_hop(routes: Routes, is_marked: [Bool], source: Size) {
+  require is_marked.size == routes.size() and source < routes.size()
+  claim if routes.from(source) is some(route) {
+    routes.has_marked(is_marked, source)
+      == (is_marked[source] or (route.hops > 0 and routes.has_marked(is_marked, route.next)))
+  }
+
+  if routes.from(source) is some(route) and routes.path(source) is some(path) {
+    meets_along(routes.search.best, is_marked, path)
+    prove routes.has_marked(is_marked, source) == meets(routes.search.best, is_marked, source, route.hops)
+    if route.hops > 0 and routes.path(route.next) is some(rest) {
+      meets_along(routes.search.best, is_marked, rest)
+      prove routes.has_marked(is_marked, route.next) == meets(routes.search.best, is_marked, route.next, route.hops - 1)
+    }
+  }
+}
+
 // If any allowed path leads to the destination, its first network has a route. If that path only
 // descends, the route is through a customer, whatever else is on offer and however short that is.
 pub proof fn no_path_is_overlooked(routes: Routes, path: [Size]) {
