@@ -2,7 +2,8 @@
 // domestic network. The rest may be far larger, so it's searched only once, however many steps a
 // plan has.
 import error
-import ./rerouting { Outlook, Way }
+import ./graph { Graph, is_step }
+import ./rerouting { Outlook, Way, are_distinct, are_true }
 import ./topology { Topology }
 
 // For each domestic destination, the whole graph is searched once, and each cone twice for each of
@@ -22,28 +23,51 @@ pub type Region {
   pub readonly networks: List<Size>,
   pub readonly ways: List<List<Way?>>,
 }
-
-pub fn Region.new(take study: Topology) -> Region {
-  (domestic, foreign) = (study.domestic(), study.foreign_flags())
-  cones = cones_of(study, domestic)
-  var reached = Set<Size>()
-  for cone in cones {
-    for network in cone.networks {
-      reached.add(network)
-      reached.extend(study.graph.listeners(network, :customer))
-    }
+  claim @foreign == @study.foreign_flags() and are_cones(@study, @cones)
+  claim are_distinct(@networks)
+    and every cone in @cones { @study.graph.surrounds(@networks, cone.networks) }
+  claim @ways.size == @cones.size and every k, cone in @cones {
+    are_true(@ways[k], @study.graph, @foreign, cone.top, @networks)
   }
 
-  networks = reached.keys()
-  ways =
-    domestic.map(to => rerouting.ways_to(study.graph, foreign, to, networks))
+pub spec fn are_cones(study: Topology, cones: [Cone]) -> Bool {
+  cones.size == study.domestic().size
+    and every k, cone in cones { cone.top == study.domestic()[k] and cone.is_of(study) }
+}
+
+pub spec fn Cone.is_of(self, study: Topology) -> Bool {
+  study.graph.is_cone(@top, @networks)
+    and @sources == study.domestic().filter(source => @networks.has(source))
+}
+
+pub fn Region.new(take study: Topology) -> Region {
+  claim if succeeds { identical(result.study, old study) }
+
+  (domestic, foreign) = (study.domestic(), study.foreign_flags())
+  cones = cones_of(study, domestic)
+  networks = surroundings(study.graph, cones)
+  var ways = List<List<Way?>>()
+  for k, cone in cones {
+    invariant ways.size == k and every i, done in cones[..k] {
+      are_true(ways[i], study.graph, foreign, done.top, networks)
+    }
+
+    ways.push(rerouting.ways_to(study.graph, foreign, cone.top, networks))
+  }
+
   Region { study, foreign, cones, networks, ways }
 }
 
 // Refuses a study that's too large, as soon as that shows and before any routes are searched.
 fn cones_of(study: Topology, domestic: [Size]) -> List<Cone> {
+  proved require domestic == study.domestic()
+  claim if succeeds { are_cones(study, result) }
+
   var cones = List<Cone>(), size = study.networks.size + study.graph.links.size
-  for top in domestic {
+  for k, top in domestic {
+    invariant cones.size == k
+      and every i, cone in cones { cone.top == domestic[i] and cone.is_of(study) }
+
     networks = study.graph.cone(top)
     size += cone_weight
       * networks.sum(network => 1 + study.graph.listeners(network, :customer).size)
@@ -61,18 +85,85 @@ fn cones_of(study: Topology, domestic: [Size]) -> List<Cone> {
   cones
 }
 
-// Makes peers of the tops of `cones[i]` and `cones[j]`.
-pub fn Region.add_peering(edit self, i: Size, j: Size) {
-  var outlook = Outlook(@study.graph, @foreign)
-  for edit ways in @ways {
-    outlook.load(@networks, ways)
-    (own, other) = if outlook.has_customer_route(@cones[i].top) { (j, i) } else { (i, j) }
-    (top, peer) = (@cones[own].top, @cones[other].top)
-    if outlook.would_switch(top, peer) {
-      outlook.focus_on(top, @cones[own].networks)
-      ways = @networks.map(network => outlook.way_after(peer, network))
-    }
+// Returns the cones' networks and their providers.
+fn surroundings(graph: Graph, cones: [Cone]) -> List<Size> {
+  claim are_distinct(result) and every cone in cones { graph.surrounds(result, cone.networks) }
+
+  inside = Set.of(cones.flat_map(cone => cone.networks)).keys()
+  prove every cone in cones {
+    every network in cone.networks { inside.has(network) }
   }
 
-  @study = @study.with_peering(@cones[i].top, @cones[j].top)
+  var reached = Set.of(inside)
+  for at, network in inside {
+    invariant every done in inside { reached.has(done) }
+    invariant every done in inside[..at] {
+      every provider in 0..graph.size() {
+        if is_step(graph.links, done, :provider, provider) { reached.has(provider) }
+      }
+    }
+
+    reached.extend(graph.listeners(network, :customer))
+  }
+
+  networks = reached.keys()
+  prove every network in reached { networks.has(network) }
+  prove graph.surrounds(networks, inside)
+  networks
+}
+
+// Makes peers of the tops of `cones[i]` and `cones[j]`.
+pub fn Region.add_peering(edit self, i: Size, j: Size) {
+  require i < @cones.size and j < @cones.size
+  claim (old @study).is_peered_in(@study, old @cones[i].top, old @cones[j].top)
+
+  agreed = @study.with_peering(@cones[i].top, @cones[j].top)
+  prove @study.graph.is_peered_in(agreed.graph, @cones[i].top, @cones[j].top)
+  prove @study.graph.is_peered_in(agreed.graph, @cones[j].top, @cones[i].top)
+  var outlook = Outlook(@study.graph, @foreign)
+  for k in 0..@cones.size {
+    invariant identical(outlook.graph, @study.graph) and outlook.foreign == @foreign
+    invariant @ways.size == @cones.size and every n, cone in @cones {
+      are_true(
+        @ways[n],
+        if n < k { agreed.graph } else { @study.graph },
+        @foreign,
+        cone.top,
+        @networks,
+      )
+    }
+
+    spec to = @cones[k].top
+    outlook.load(@networks, @ways[k])
+    prove outlook.knows(to, @networks)
+    (own, other) = if outlook.has_customer_route(@cones[i].top) { (j, i) } else { (i, j) }
+    (top, peer) = (@cones[own].top, @cones[other].top)
+    prove @networks.has(top) and @networks.has(peer)
+    if outlook.would_switch(top, peer) {
+      outlook.focus_on(top, @cones[own].networks)
+      proof rerouting.way_after_is_true(
+        outlook,
+        agreed.graph,
+        to,
+        @networks,
+        top,
+        @cones[own].networks,
+        peer,
+      )
+      @ways[k] = @networks.map(network => outlook.way_after(peer, network))
+    } else {
+      proof rerouting.unused_peering_changes_nothing(
+        @study.graph, agreed.graph, @foreign, to, top, peer,
+      )
+    }
+
+    prove are_true(@ways[k], agreed.graph, @foreign, to, @networks)
+  }
+
+  prove agreed.domestic() == @study.domestic() and agreed.foreign_flags() == @foreign
+  prove every cone in @cones {
+    cone.is_of(agreed) and agreed.graph.surrounds(@networks, cone.networks)
+  }
+
+  @study = agreed
 }

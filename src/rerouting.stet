@@ -45,12 +45,16 @@ pub spec fn true_ways(graph: Graph, foreign: [Bool], to: Size) -> [TrueWay?] {
   range_list(0, graph.size()).map(network => true_way(routes, foreign, network))
 }
 
+// Whether these are the true ways of these networks.
+pub spec fn are_true(ways: [Way?], graph: Graph, foreign: [Bool], to: Size, networks: [Size]) -> Bool {
+  ways.size == networks.size and every at, network in networks {
+    network < graph.size() and exact(ways[at]) == true_ways(graph, foreign, to)[network]
+  }
+}
+
 // Returns the ways of just these networks.
 pub fn ways_to(graph: Graph, foreign: [Bool], to: Size, networks: [Size]) -> List<Way?> {
-  claim result.size == networks.size
-  claim every at, network in networks {
-    true_ways(graph, foreign, to).get(network) == some(exact(result[at]))
-  }
+  claim are_true(result, graph, foreign, to, networks)
 
   routes = routing.routes_to(graph, to)
   leaves = routes.pass_through(foreign)

@@ -106,6 +106,11 @@ pub fn Topology.with_peering(self, a: Size, b: Size) -> Topology {
   Topology { ..copy self, graph: agreed }
 }
 
+// Whether `agreed` is this study with that one peering entered.
+pub spec fn Topology.is_peered_in(self, agreed: Topology, a: Size, b: Size) -> Bool {
+  agreed.home == @home and agreed.networks == @networks and agreed.graph.links == @graph.links + [Link { a, kind: :peer_of, b }]
+}
+
 pub spec fn Topology.is_too_large(self, destinations: Int) -> Bool {
   destinations * (@networks.size + @graph.links.size) > 3_000_000_000
 }
