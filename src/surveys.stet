@@ -16,15 +16,15 @@ pub spec fn domestic_pairs(study: Topology) -> [Pair] {
   pairs_among(study, study.domestic(), study.domestic())
 }
 
-spec fn pairs_among(study: Topology, sources: [Size], destinations: [Size]) -> [Pair] {
+pub spec fn pairs_among(study: Topology, sources: [Size], destinations: [Size]) -> [Pair] {
   destinations.flat_map(to => pairs_to(study, sources, to))
 }
 
-spec fn pairs_to(study: Topology, sources: [Size], to: Size) -> [Pair] {
+pub spec fn pairs_to(study: Topology, sources: [Size], to: Size) -> [Pair] {
   sources.filter(from => from != to).map(from => pair_at(study, from, to))
 }
 
-spec fn pair_at(study: Topology, from: Size, to: Size) -> Pair {
+pub spec fn pair_at(study: Topology, from: Size, to: Size) -> Pair {
   Pair { from: asn_of(study, from), to: asn_of(study, to) }
 }
 
@@ -72,7 +72,7 @@ pub spec fn Totals.are_of(self, study: Topology, pairs: [Pair]) -> Bool {
     and @unreachable == meeting(study, pairs, :unreachable)
 }
 
-spec fn meeting(study: Topology, pairs: [Pair], fate: Fate) -> Int {
+pub spec fn meeting(study: Topology, pairs: [Pair], fate: Fate) -> Int {
   opaque
   pairs.count(pair => fate_of(study, pair) == fate)
 }
@@ -268,7 +268,7 @@ spec fn changed_pairs(items: [Change]) -> [Pair] {
   items.map(item => Pair { from: item.before.from, to: item.before.to })
 }
 
-spec fn has_effect(study: Topology, agreed: Topology, pair: Pair, effect: Effect) -> Bool {
+pub spec fn has_effect(study: Topology, agreed: Topology, pair: Pair, effect: Effect) -> Bool {
   (before, after) = (fate_of(study, pair), fate_of(agreed, pair))
   match effect {
     :brought_home => before == :abroad and after == :at_home
@@ -277,7 +277,7 @@ spec fn has_effect(study: Topology, agreed: Topology, pair: Pair, effect: Effect
   }
 }
 
-spec fn affected(study: Topology, agreed: Topology, pairs: [Pair], effect: Effect) -> Int {
+pub spec fn affected(study: Topology, agreed: Topology, pairs: [Pair], effect: Effect) -> Int {
   opaque
   pairs.count(pair => has_effect(study, agreed, pair, effect))
 }

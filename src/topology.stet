@@ -100,6 +100,7 @@ pub fn Topology.number_of(self, asn: Int) -> Size? {
 pub fn Topology.with_peering(self, a: Size, b: Size) -> Topology {
   claim result.home == @home and result.networks == @networks
   claim result.graph.links == @graph.links + [Link { a, kind: :peer_of, b }]
+  claim @is_peered_in(result, a, b)
 
   var agreed = copy @graph
   agreed.add(Link { a, kind: :peer_of, b })
@@ -108,7 +109,8 @@ pub fn Topology.with_peering(self, a: Size, b: Size) -> Topology {
 
 // Whether `agreed` is this study with that one peering entered.
 pub spec fn Topology.is_peered_in(self, agreed: Topology, a: Size, b: Size) -> Bool {
-  agreed.home == @home and agreed.networks == @networks and agreed.graph.links == @graph.links + [Link { a, kind: :peer_of, b }]
+  opaque
+  agreed.home == @home and agreed.networks == @networks and @graph.is_peered_in(agreed.graph, a, b)
 }
 
 pub spec fn Topology.is_too_large(self, destinations: Int) -> Bool {

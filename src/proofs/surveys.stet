@@ -61,14 +61,14 @@ spec fn is_domestic(study: Topology, asn: Asn) -> Bool {
   study.networks.has(topology.Network { asn, country: study.home })
 }
 
-proof fn one_more_source(study: Topology, sources: [Size], at: Int, to: Size) {
+pub proof fn one_more_source(study: Topology, sources: [Size], at: Int, to: Size) {
   require 0 <= at < sources.size
   claim pairs_to(study, sources[..at + 1], to)
     == pairs_to(study, sources[..at], to)
       + if sources[at] == to { [] } else { [pair_at(study, sources[at], to)] }
 }
 
-proof fn one_more_pair(study: Topology, agreed: Topology, seen: [Pair], pair: Pair) {
+pub proof fn one_more_pair(study: Topology, agreed: Topology, seen: [Pair], pair: Pair) {
   claim every fate: Fate {
     meeting(study, seen + [pair], fate)
         == meeting(study, seen, fate) + Int(fate_of(study, pair) == fate)
@@ -82,7 +82,7 @@ proof fn one_more_pair(study: Topology, agreed: Topology, seen: [Pair], pair: Pa
   }
 }
 
-proof fn fate_by_flags(study: Topology, routes: Routes, foreign: [Bool], source: Size) {
+pub proof fn fate_by_flags(study: Topology, routes: Routes, foreign: [Bool], source: Size) {
   require study.gives(routes) and foreign == study.foreign_flags() and source < study.networks.size
   claim fate_of(study, pair_at(study, source, routes.destination)) == match routes.path(source) {
     none => Fate.unreachable

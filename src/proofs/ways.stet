@@ -113,3 +113,11 @@ proof fn agree(
     prove is_content(links, ours, network, other.via, other.next)
   }
 }
+
+pub proof fn destination_stays(graph: Graph, agreed: Graph, foreign: [Bool], to: Size) {
+  require to < graph.size() and foreign.size == graph.size() and agreed.size() == graph.size()
+  claim true_ways(agreed, foreign, to)[to] == true_ways(graph, foreign, to)[to]
+
+  true_ways_are_stable(graph, foreign, to)
+  true_ways_are_stable(agreed, foreign, to)
+}
