@@ -117,7 +117,8 @@ pub spec fn Graph.is_peered_in(self, agreed: Graph, a: Size, b: Size) -> Bool {
     every to in 0..@size() {
       every via: Via {
         is_step(agreed.links, from, via, to)
-          == (is_step(@links, from, via, to) or (via == :peer and ((from == a and to == b) or (from == b and to == a))))
+          == (is_step(@links, from, via, to)
+            or (via == :peer and ((from == a and to == b) or (from == b and to == a))))
       }
     }
   }
@@ -146,7 +147,10 @@ pub fn Graph.cone(self, top: Size) -> List<Size> {
       invariant is_inside.size == @size() and before.is_prefix_of(cone)
       invariant every network in cone { network < @size() }
       invariant every network, is_listed in is_inside { is_listed == cone.has(network) }
-      invariant every network, is_listed in was_inside { if is_listed { is_inside[network] } }
+      invariant every network, is_listed in was_inside {
+        if is_listed { is_inside[network] }
+      }
+
       invariant every seen in customers[..at] { is_inside[seen] }
 
       if is_inside[customer] { continue }

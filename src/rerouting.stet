@@ -46,7 +46,13 @@ pub spec fn true_ways(graph: Graph, foreign: [Bool], to: Size) -> [TrueWay?] {
 }
 
 // Whether these are the true ways of these networks.
-pub spec fn are_true(ways: [Way?], graph: Graph, foreign: [Bool], to: Size, networks: [Size]) -> Bool {
+pub spec fn are_true(
+  ways: [Way?],
+  graph: Graph,
+  foreign: [Bool],
+  to: Size,
+  networks: [Size],
+) -> Bool {
   ways.size == networks.size and every at, network in networks {
     network < graph.size() and exact(ways[at]) == true_ways(graph, foreign, to)[network]
   }

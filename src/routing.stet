@@ -354,7 +354,9 @@ proof fn meets_along(best: [Route?], is_marked: [Bool], path: [Size]) {
 // Whether there's a path from `source`, and it includes a marked network.
 pub spec fn Routes.has_marked(self, is_marked: [Bool], source: Size) -> Bool {
   opaque
-  source < @size() and @path(source) is some(path) and path.any(network => is_marked.get(network) == true)
+  source < @size()
+    and @path(source) is some(path)
+    and path.any(network => is_marked.get(network) == true)
 }
 
 pub proof fn marks_follow_the_next_hop(routes: Routes, is_marked: [Bool], source: Size) {
@@ -366,10 +368,12 @@ pub proof fn marks_follow_the_next_hop(routes: Routes, is_marked: [Bool], source
 
   if routes.from(source) is some(route) and routes.path(source) is some(path) {
     meets_along(routes.search.best, is_marked, path)
-    prove routes.has_marked(is_marked, source) == meets(routes.search.best, is_marked, source, route.hops)
+    prove routes.has_marked(is_marked, source)
+      == meets(routes.search.best, is_marked, source, route.hops)
     if route.hops > 0 and routes.path(route.next) is some(rest) {
       meets_along(routes.search.best, is_marked, rest)
-      prove routes.has_marked(is_marked, route.next) == meets(routes.search.best, is_marked, route.next, route.hops - 1)
+      prove routes.has_marked(is_marked, route.next)
+        == meets(routes.search.best, is_marked, route.next, route.hops - 1)
     }
   }
 }
