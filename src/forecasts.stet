@@ -69,9 +69,7 @@ pub fn Forecast.new(region: Region) -> Forecast {
   spec var seen = List<Pair>()
   prove are_halves(study, domestic[..0], halves)
   for k, ways in region.ways {
-    invariant identical(outlook.graph, study.graph) and outlook.foreign == region.foreign
     invariant seen == pairs_among(study, domestic, domestic[..k]) and totals.are_of(study, seen)
-    invariant are_halves(study, domestic[..k], halves)
 
     spec to = domestic[k]
     outlook.load(region.networks, ways)
@@ -167,15 +165,16 @@ fn add_destination(
 }
 
 fn effects_on(sources: [Size], outlook: Outlook, peer: Size) -> Effects {
-  claim every effect: Effect { result.of(effect) == feeling(outlook, peer, sources, effect) }
+  claim every effect: Effect {
+    result.of(effect) == count_affected(outlook, peer, sources, effect)
+  }
 
   var effects = Effects {}
   for at, source in sources {
     invariant every effect: Effect {
-      effects.of(effect) == feeling(outlook, peer, sources[..at], effect)
+      effects.of(effect) == count_affected(outlook, peer, sources[..at], effect)
     }
 
-    proof one_more_feeling(outlook, peer, sources, at)
     (before, after) = (fate(outlook.now[source]), fate(outlook.way_after(peer, source)))
     match surveys.effect_of(before, after) else continue {
       :brought_home => effects.brought_home += 1

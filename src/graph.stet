@@ -132,7 +132,6 @@ pub fn Graph.cone(self, top: Size) -> List<Size> {
   var cone: List<Size> = [top], is_inside = List.filled(@size(), false), done: Size = 0
   is_inside[top] = true
   while done < cone.size {
-    invariant is_inside.size == @size() and done <= cone.size and cone.has(top)
     invariant every network in cone { network < @size() }
     invariant every network, is_listed in is_inside { is_listed == cone.has(network) }
     invariant every network in cone[..done] {
@@ -141,16 +140,8 @@ pub fn Graph.cone(self, top: Size) -> List<Size> {
       }
     }
 
-    spec (before, was_inside) = (cone, is_inside)
     customers = @listeners(cone[done], :provider)
     for at, customer in customers {
-      invariant is_inside.size == @size() and before.is_prefix_of(cone)
-      invariant every network in cone { network < @size() }
-      invariant every network, is_listed in is_inside { is_listed == cone.has(network) }
-      invariant every network, is_listed in was_inside {
-        if is_listed { is_inside[network] }
-      }
-
       invariant every seen in customers[..at] { is_inside[seen] }
 
       if is_inside[customer] { continue }

@@ -68,7 +68,6 @@ pub fn plan(take region: Region, filter: Filter, max_steps: Size) -> Plan {
   proof head_is_best(ranking, region.study, filter)
   while steps.size < max_steps {
     invariant steps.size <= max_steps and lead_to(steps, study, filter, region.study)
-    invariant ranking.before.are_of(region.study, domestic_pairs(region.study))
     invariant if ranking.items.first() is some(head) {
       is_best(head, region.study, filter)
     } else {
@@ -76,13 +75,9 @@ pub fn plan(take region: Region, filter: Filter, max_steps: Size) -> Plan {
     }
 
     best = ranking.items.first() else break
-    spec (earlier, taken) = (region.study, steps)
     region.add_peering(cone_of(region, best.a), cone_of(region, best.b))
-    prove is_entered(earlier, region.study, best.a, best.b)
     ranking = rankings.rank(region, filter, only_the_best)
-    proof head_is_best(ranking, region.study, filter)
     steps.push(Step { peering: Flat(best), after: ranking.before })
-    proof one_more_step(taken, steps[steps.size - 1], study, filter, earlier, region.study)
   }
 
   Plan { before, steps, after: ranking.before }

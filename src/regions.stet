@@ -90,10 +90,6 @@ fn surroundings(graph: Graph, cones: [Cone]) -> List<Size> {
   claim are_distinct(result) and every cone in cones { graph.surrounds(result, cone.networks) }
 
   inside = Set.of(cones.flat_map(cone => cone.networks)).keys()
-  prove every cone in cones {
-    every network in cone.networks { inside.has(network) }
-  }
-
   var reached = Set.of(inside)
   for at, network in inside {
     invariant every done in inside { reached.has(done) }
@@ -108,7 +104,6 @@ fn surroundings(graph: Graph, cones: [Cone]) -> List<Size> {
 
   networks = reached.keys()
   prove every network in reached { networks.has(network) }
-  prove graph.surrounds(networks, inside)
   networks
 }
 

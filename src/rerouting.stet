@@ -88,7 +88,8 @@ pub type Outlook {
   top: Size,
   below: List<Size>,
 
-  // A way through `top` is only counted as far as that network.
+  // A way through `top` is only counted as far as that network. `wins_tie` says whether it's the
+  // one that's taken if the two come to the same length.
   around: List<Way?>,
   through: List<Way?>,
   wins_tie: List<Bool>,
@@ -135,10 +136,6 @@ pub fn Outlook.load(edit self, networks: [Size], ways: [Way?]) {
   }
 
   for at, network in networks {
-    invariant every i, done in networks[..at] {
-      done < @now.size and i < ways.size and @now[done] == ways[i]
-    }
-
     @now[network] = ways[at]
     @around[network] = ways[at]
   }
@@ -198,7 +195,6 @@ pub fn Outlook.focus_on(edit self, top: Size, cone: [Size]) {
   claim @is_focused(top, cone)
 
   for at, network in @below {
-    invariant @around.size == @now.size and @through.size == @now.size
     invariant every other in 0..@now.size {
       if other != @top and not @below[at..].has(other) {
         @around[other] == @now[other] and @through[other] is none
@@ -223,6 +219,8 @@ pub fn Outlook.focus_on(edit self, top: Size, cone: [Size]) {
   @below.sort_by(network => @through[network]?.hops else 0)
   for at, network in @below {
     invariant @wins_tie.size == @now.size
+
+    // A provider is sorted before its customers, so a tie that's been broken stays so.
     invariant every done in @below[..at] { breaks_tie(@around, @through, @wins_tie, done) }
 
     if @through[network] is some(through) and @around[network] is some(around) {
@@ -298,28 +296,14 @@ fn settle(
   claim is_same_outside(below, old ways, ways)
   claim every network in below { is_settled(graph.links, foreign, ways, network) }
 
-  for at, network in below {
-    invariant is_same_outside(below, old ways, ways)
-      and every done in below[..at] { ways[done] is none }
-
-    ways[network] = none
-  }
+  for network in below { ways[network] = none }
 
   var waiting = Heap<Found>()
   for at, network in below {
-    invariant is_same_outside(below, old ways, ways)
     invariant is_in_hand(graph.links, below, ways, waiting.items())
-    invariant every done in below[..at] {
-      every provider in 0..ways.size {
-        if is_step(graph.links, done, :provider, provider) {
-          is_offered(foreign, ways, waiting.items(), provider, done)
-        }
-      }
-    }
 
     providers = graph.listeners(network, :customer)
     for i, provider in providers {
-      invariant is_same_outside(below, old ways, ways)
       invariant is_in_hand(graph.links, below, ways, waiting.items())
       invariant every done in below[..at] {
         every other in 0..ways.size {
@@ -338,7 +322,6 @@ fn settle(
   }
 
   while waiting.pop(is_shorter) is some(found) {
-    invariant is_same_outside(below, old ways, ways)
     invariant is_in_hand(graph.links, below, ways, waiting.items())
     invariant every network in below {
       every provider in 0..ways.size {

@@ -102,7 +102,7 @@ proof fn nothing_is_added(outlook: Outlook, region: Region, k: Size, i: Size) {
   prove every cone in region.cones { region.networks.has(cone.top) }
 }
 
-spec fn feels(outlook: Outlook, peer: Size, source: Size, effect: Effect) -> Bool {
+spec fn is_affected(outlook: Outlook, peer: Size, source: Size, effect: Effect) -> Bool {
   source < outlook.now.size
     and surveys.effect_of(
       true_fate(exact(outlook.now[source])),
@@ -110,21 +110,12 @@ spec fn feels(outlook: Outlook, peer: Size, source: Size, effect: Effect) -> Boo
     ) == effect
 }
 
-spec fn feeling(outlook: Outlook, peer: Size, sources: [Size], effect: Effect) -> Int {
+spec fn count_affected(outlook: Outlook, peer: Size, sources: [Size], effect: Effect) -> Int {
   opaque
 
   claim if sources.is_empty() { result == 0 }
 
-  sources.count(source => feels(outlook, peer, source, effect))
-}
-
-proof fn one_more_feeling(outlook: Outlook, peer: Size, sources: [Size], at: Int) {
-  require 0 <= at < sources.size
-  claim every effect: Effect {
-    feeling(outlook, peer, sources[..at + 1], effect)
-      == feeling(outlook, peer, sources[..at], effect)
-        + Int(feels(outlook, peer, sources[at], effect))
-  }
+  sources.count(source => is_affected(outlook, peer, source, effect))
 }
 
 proof fn effects_are_added(
@@ -148,19 +139,18 @@ proof fn effects_are_added(
     and peer < outlook.now.size
   require switches(exact(outlook.now[cone.top]), peer, exact(outlook.now[peer]))
   require every effect: Effect {
-    after.of(effect) == before.of(effect) + feeling(outlook, peer, cone.sources, effect)
+    after.of(effect) == before.of(effect) + count_affected(outlook, peer, cone.sources, effect)
   }
 
   claim is_added(study, i, j, k, before, after)
 
   domestic = study.domestic()
-  prove cone.top == domestic[i] and peer == domestic[j] and to == domestic[k]
   prove region.networks.has(cone.top) and region.networks.has(peer)
   prove would_switch(study, cone.top, peer, to)
   prove every agreed: Topology {
     every effect: Effect {
       if is_peered(study, agreed, i, j) {
-        feeling(outlook, peer, cone.sources, effect)
+        count_affected(outlook, peer, cone.sources, effect)
           == half(study, agreed, cone.top, peer, to, effect)
       }
     }
@@ -171,12 +161,11 @@ proof fn effects_are_added(
     )
     prove every source in domestic {
       (source != to and surveys.has_effect(study, agreed, pair_at(study, source, to), effect))
-        == (cone.networks.has(source) and feels(outlook, peer, source, effect))
+        == (cone.networks.has(source) and is_affected(outlook, peer, source, effect))
     } by {
       fate_by_way(study, source, to)
       fate_by_way(agreed, source, to)
       rerouting.destination_stays(study.graph, agreed.graph, region.foreign, to)
-      prove pair_at(agreed, source, to) == pair_at(study, source, to)
       prove if cone.networks.has(source) { region.networks.has(source) }
     }
 
@@ -202,17 +191,15 @@ proof fn count_in_the_cone(
 ) {
   require every source in sources {
     (source != to and surveys.has_effect(study, agreed, pair_at(study, source, to), effect))
-      == (cone.has(source) and feels(outlook, peer, source, effect))
+      == (cone.has(source) and is_affected(outlook, peer, source, effect))
   }
 
-  claim feeling(outlook, peer, sources.filter(source => cone.has(source)), effect)
+  claim count_affected(outlook, peer, sources.filter(source => cone.has(source)), effect)
     == affected(study, agreed, pairs_to(study, sources, to), effect)
 
   if sources.last() is some(source) {
     earlier = sources[..sources.size - 1]
     count_in_the_cone(study, agreed, outlook, peer, cone, earlier, to, effect)
-    surveys.one_more_source(study, sources, earlier.size, to)
-    surveys.one_more_pair(study, agreed, pairs_to(study, earlier, to), pair_at(study, source, to))
   }
 }
 
@@ -284,7 +271,6 @@ proof fn halves_add_up(study: Topology, forecast: Forecast, i: Size, j: Size) {
     }
   } by {
     peering_keeps_the_networks(study, agreed, domestic[i], domestic[j])
-    prove is_peered(study, agreed, i, j) and is_peered(study, agreed, j, i)
     sums_add_up(study, agreed, domestic[i], domestic[j], domestic, effect)
   }
 }
@@ -310,8 +296,6 @@ proof fn sums_add_up(
     earlier = destinations[..destinations.size - 1]
     sums_add_up(study, agreed, a, b, earlier, effect)
     at_most_one_switches(study, agreed, a, b, to, effect)
-    prove pairs_among(study, study.domestic(), destinations)
-      == pairs_among(study, study.domestic(), earlier) + pairs_to(study, study.domestic(), to)
   }
 }
 
@@ -331,8 +315,6 @@ proof fn at_most_one_switches(
   claim half(study, agreed, a, b, to, effect) + half(study, agreed, b, a, to, effect)
     == affected(study, agreed, pairs_to(study, study.domestic(), to), effect)
 
-  prove not (would_switch(study, a, b, to) and would_switch(study, b, a, to))
-
   if not would_switch(study, a, b, to) and not would_switch(study, b, a, to) {
     rerouting.unused_peering_changes_nothing(
       study.graph,
@@ -347,11 +329,6 @@ proof fn at_most_one_switches(
     } by {
       fate_by_way(study, from, to)
       fate_by_way(agreed, from, to)
-      prove pair_at(agreed, from, to) == pair_at(study, from, to)
-    }
-
-    prove every pair in pairs_to(study, study.domestic(), to) {
-      not surveys.has_effect(study, agreed, pair, effect)
     }
   }
 }

@@ -51,29 +51,6 @@ proof fn head_of_whole(
           }
         }
       }
-    } by {
-      prove gains(study, a, b)
-      if list.first_where(item => item.a == a and item.b == b) is some(item) {
-        prove item.is_true(study) and item.gain == gain_of(study, agreed)
-      }
     }
-  } else {
-    prove list.is_empty()
   }
-}
-
-proof fn one_more_step(
-  steps: [Step],
-  step: Step,
-  study: Topology,
-  filter: Filter,
-  earlier: Topology,
-  reached: Topology,
-) {
-  require lead_to(steps, study, filter, earlier) and is_best(step.peering.value, earlier, filter)
-  require is_entered(earlier, reached, step.peering.value.a, step.peering.value.b)
-  require step.after.are_of(reached, domestic_pairs(reached))
-  claim lead_to(steps + [step], study, filter, reached)
-
-  prove (steps + [step])[..steps.size] == steps
 }

@@ -16,8 +16,6 @@ pub proof fn an_item_is_as_previewed(
       and item.newly_connected == preview.newly_connected
       and item.gain == preview.brought_home - preview.sent_abroad
   }
-
-  if study.with_peering(a, b) returns agreed { prove is_entered(study, agreed, item.a, item.b) }
 }
 
 // Following `next` skips no peering and repeats none, even if the limit changes from page to page.
@@ -60,20 +58,8 @@ proof fn one_more_offer(
     window.shows(list + [peering], longer, has_more)
   }
 
-  prove every item in items[..at] { item.place().is_before(peering.place()) }
-  prove every item in items[at..] { peering.place().is_before(item.place()) }
-  prove every i in 0..longer.size {
-    every j in 0..i { longer[j].place().is_before(longer[i].place()) }
-  }
-
-  prove every item: Peering { longer.has(item) == (item == peering or items.has(item)) }
   if longer.size > window.limit {
     (kept, dropped) = (longer[..window.limit], longer[window.limit])
-    prove longer == kept + [dropped]
-    prove every item in kept { item.place().is_before(dropped.place()) }
-    prove every item in items { item == dropped or item.place().is_before(dropped.place()) }
-    prove not items[items.size - 1].place().is_before(kept[kept.size - 1].place())
-    prove every item in kept { not items[items.size - 1].place().is_before(item.place()) }
     prove (list + [peering]).has(dropped) and window.comes_to(dropped) and not kept.has(dropped)
   }
 }
@@ -117,11 +103,6 @@ proof fn domestic_asns_ascend(study: Topology) {
   claim every i in 0..study.domestic().size {
     every j in 0..i { domestic_asn(study, j) < domestic_asn(study, i) }
   }
-
-  domestic = study.domestic()
-  prove every i, number in domestic {
-    number < study.networks.size and every j in 0..i { domestic[j] < number }
-  }
 }
 
 proof fn candidates_are_domestic(study: Topology, filter: Filter) {
@@ -145,8 +126,6 @@ proof fn is_a_domestic_asn(study: Topology, asn: Asn) {
 
   if study.number_of(asn) is some(number) {
     prove range_list(0, study.networks.size)[number] == number
-    prove study.domestic().has(number)
-    if study.domestic().find(number) is some(i) { prove domestic_asn(study, i) == asn }
   }
 }
 
@@ -181,7 +160,6 @@ proof fn one_more_candidate(
     }
   }
 
-  prove not is_tried(study, peering.a, peering.b, i, j)
   prove every a: Asn {
     every b: Asn {
       is_listed(list + [peering], a, b)
@@ -197,13 +175,6 @@ proof fn one_more_row(list: [Peering], study: Topology, filter: Filter, i: Int) 
 
   domestic_asns_ascend(study)
   candidates_are_domestic(study, filter)
-  prove every a: Asn {
-    every b: Asn {
-      if is_candidate(study, filter, a, b) {
-        is_tried(study, a, b, i + 1, i + 2) == is_tried(study, a, b, i, study.domestic().size)
-      }
-    }
-  }
 }
 
 proof fn no_candidate_is_tried_yet(study: Topology, filter: Filter) {
@@ -211,11 +182,6 @@ proof fn no_candidate_is_tried_yet(study: Topology, filter: Filter) {
 
   domestic_asns_ascend(study)
   candidates_are_domestic(study, filter)
-  prove every a: Asn {
-    every b: Asn {
-      if is_candidate(study, filter, a, b) { not is_tried(study, a, b, 0, 1) }
-    }
-  }
 }
 
 proof fn no_candidate_is_left(list: [Peering], study: Topology, filter: Filter) {

@@ -50,6 +50,7 @@ spec fn leans_on_a_provider(links: [Link], ways: [Way?], network: Size) -> Bool 
     }
 }
 
+// What holds all through `settle`, whichever ways are still waiting.
 spec fn is_in_hand(links: [Link], below: [Size], ways: [Way?], waiting: [Found]) -> Bool {
   (every found in waiting { below.has(found.network) })
     and every network in below { leans_on_a_provider(links, ways, network) }
@@ -115,19 +116,6 @@ pub proof fn unused_peering_changes_nothing(
   claim true_ways(agreed, foreign, to) == before
 
   true_ways_are_stable(graph, foreign, to)
-  prove every network in 0..before.size {
-    if network != to { is_founded(agreed.links, foreign, before, network) }
-  } by {
-    prove is_founded(graph.links, foreign, before, network)
-  }
-
-  prove every network in 0..before.size {
-    every neighbor in 0..before.size {
-      every via: Via { is_content(agreed.links, before, network, via, neighbor) }
-    }
-  } by {
-    prove is_content(graph.links, before, network, via, neighbor)
-  }
 
   stable_ways_are_true(agreed, foreign, to, before)
 }
@@ -267,29 +255,18 @@ proof fn rerouted_is_founded(
   prove is_placed(outlook, before, network)
     and ways[network] == rerouted(outlook, before, peer, network)
   prove before[peer] is some(theirs) and theirs.hops >= 0
-  if network == outlook.top {
-    prove is_placed(outlook, before, peer) and ways[peer] == before[peer]
-    prove is_step(agreed.links, network, :peer, peer)
-    return
-  }
+  if network == outlook.top { return }
 
   if ways[network] is some(way) {
     if outlook.below.has(network) {
       prove way.via == :provider
         and way.next < ways.size
         and is_step(links, network, :provider, way.next)
+
+      // Its provider makes the same choice, or else the other way would be the better here too.
       prove is_heard(foreign, outlook.around, way.next, network)
       prove is_heard(foreign, outlook.through, way.next, network)
       prove ways[way.next] == outlook.true_way_after(peer, way.next)
-      prove if outlook.below.has(way.next) { is_placed(outlook, before, way.next) }
-      prove is_step(agreed.links, network, :provider, way.next)
-      prove ways[way.next] is some(theirs)
-        and way.hops == theirs.hops + 1
-        and way.leaves == (theirs.leaves or foreign[network])
-    } else {
-      prove is_founded(links, foreign, before, network)
-      prove is_placed(outlook, before, way.next) and not is_moved(outlook, way.next)
-      prove ways[way.next] == before[way.next] and is_step(agreed.links, network, way.via, way.next)
     }
   }
 }
@@ -316,15 +293,9 @@ proof fn rerouted_is_content(
   prove is_placed(outlook, before, neighbor)
     and ways[neighbor] == rerouted(outlook, before, peer, neighbor)
   prove is_content(links, before, network, via, neighbor)
-  prove if is_moved(outlook, neighbor) { ways[neighbor]?.via != :customer }
-  if not is_step(links, network, via, neighbor) {
-    prove is_placed(outlook, before, peer) and ways[peer] == before[peer]
-    return
-  }
+  if not is_step(links, network, via, neighbor) { return }
 
   if via == :provider and outlook.below.has(network) {
-    prove is_heard(foreign, outlook.around, neighbor, network)
-    prove is_heard(foreign, outlook.through, neighbor, network)
     prove ways[neighbor] == outlook.true_way_after(peer, neighbor)
   }
 }

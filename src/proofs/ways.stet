@@ -105,11 +105,14 @@ proof fn agree(
   claim theirs[network] == way
 
   if network == to { return }
-  prove is_founded(links, foreign, ours, network) and is_founded(links, foreign, theirs, network)
   if ours[way.next] is some(next) { agree(links, foreign, to, ours, theirs, way.next, next) }
+
+  // So their way is at least as good as ours.
   prove is_content(links, theirs, network, way.via, way.next)
   if theirs[network] is some(other) and theirs[other.next] is some(next) {
     agree(links, foreign, to, theirs, ours, other.next, next)
+
+    // And ours is at least as good as theirs.
     prove is_content(links, ours, network, other.via, other.next)
   }
 }
@@ -119,5 +122,4 @@ pub proof fn destination_stays(graph: Graph, agreed: Graph, foreign: [Bool], to:
   claim true_ways(agreed, foreign, to)[to] == true_ways(graph, foreign, to)[to]
 
   true_ways_are_stable(graph, foreign, to)
-  true_ways_are_stable(agreed, foreign, to)
 }
