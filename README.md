@@ -121,13 +121,19 @@ The numbers are those of the rules in NOTES.md.
   its route by one.
 - Following `next` through the detours or a preview of an unchanged study skips no pair and repeats
   none (10, src/pairs.stet). Either is refused as too large just when it's over the limit.
+- A ranking has each candidate that passes the filter and gains, once, and no others. Its counts are
+  those of the preview, and its `total` and `before` are right (13). Its pages are in order, and following
+  `next` skips nothing and repeats nothing, even among equal gains (10, src/rankings.stet).
+- Each step of a plan is the candidate that heads the ranking once the earlier steps are entered, with
+  its true counts and totals. A plan ends early only when no candidate gains (13, src/plans.stet).
 - Each verdict is the one in the table above, and a comparison counts them rightly
   (src/verdicts.stet). This relies on the database to keep rule 6.
 - The one function that adds an observation is only given paths that start at the probe's network (7).
 
 The proofs don't see what a SQL statement returns, or which networks a handler asks for, or the order
 of the countries in `abroad`. Nor do they say just when a comparison is refused as too large: they'd
-allow a limit that counted each observation, and not each destination.
+allow a limit that counted each observation, and not each destination. They say nothing of when a
+ranking or a plan is refused, how long it takes, or how its query is read.
 
 **Checked at run time:**
 - The database refuses a second relationship for a pair, or one from a network to itself (6). It also
@@ -136,13 +142,14 @@ allow a limit that counted each observation, and not each destination.
   that wasn't, or have a network twice, or if an observation was left without a verdict.
 - A page of a table fails with 500 if it would end between two rows that tie.
 
-**Checked by the compiler:** a preview is a read-only route, so it can't save anything (5). Each list
-of rows but the relationships is sorted by a column of a unique key (10).
+**Checked by the compiler:** a preview, a ranking and a plan are read-only routes, so they can't save
+anything (5, 13). Each list of rows but the relationships is sorted by a column of a unique key (10).
 
 **Only tested,** through the real server and database:
 - That the statements read the right rows, and the handlers send the right replies. Those are compared
   with two separate models: on studies of 7 networks (src/worlds.tests), and on studies of 40 to 10,000
-  (test/larger.py), which also enters each peering that it previews.
+  (test/larger.py), which also enters each peering that it previews. Rankings and plans are compared
+  with that second model on studies of 40.
 - That nobody else sees or changes a study (7). One test tries every route as each kind of caller,
   including the admin and the admin's routes. Another expects outsiders, and the study's own probe, to
   get the same replies when its networks and relationships differ. Neither looks at timing, or at the
@@ -153,6 +160,11 @@ of rows but the relationships is sorted by a column of a unique key (10).
   the columns that they're sorted by, which covers any rows, and another follows pages of every size.
 - Quotas, and requests that race. test/largest.py fills a study to all of its quotas. With 500 domestic
   networks among 100,000, its detours take about 0.3 s, and deleting it 3 to 7 s.
+- When a ranking or a plan is refused, and how long it takes. test/peerings.py tries two shapes of study
+  on each side of the limit. With 400 domestic networks in three tiers, among 80,000 and with 500,000
+  relationships, it expects a page within 10 s and 20 steps within a minute. They take about 2 s and
+  4 s. If all 80,000 are above the domestic networks, a page takes as long as the detours, 10 to 20 s.
+  At the limit, the slowest plan that was tried by hand took 45 s.
 - That a comparison's limit counts each destination once (test/repeats.py).
 - That the quotas' counts, which triggers keep, are those of the rows (11).
 - That a small write or a prediction reads few rows of a large study (11, 12), and only on Postgres 15.

@@ -7,7 +7,7 @@ import ./rerouting { Outlook, Way, are_distinct, are_true }
 import ./topology { Topology }
 
 // For each domestic destination, the whole graph is searched once, and each cone twice for each of
-// a plan's 20 steps. At this limit a plan takes up to about 40 s, and up to 350 MB.
+// a plan's 20 steps. At this limit, the worst shapes that were tried took 45 s, or 350 MB of lists.
 const max_effort = 600_000_000
 const cone_weight = 40
 
