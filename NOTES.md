@@ -1,11 +1,16 @@
 # Notes
 
 ## Open questions about the spec
-None.
+- Should a network's choices also show the paths that break rule 1? Their ticket asks for an item for
+  each neighbor that has a route. But a peer or a customer whose own route isn't through a customer
+  would carry the traffic for free, and a neighbor whose route goes through `from` would send it back.
+  Rule 1 outranks the ticket, so those neighbors are left out. None of the ticket's cases has one. To
+  show them, an item would need a field that says that it isn't a usable route.
 
 ## Rules that must always hold
 1. A predicted path climbs through providers, crosses at most one peer link and then only descends.
-   It uses only relationships that were entered, and never repeats a network.
+   It uses only relationships that were entered, and never repeats a network. That goes for each of a
+   network's choices of route too.
 2. A network that can reach another through a customer does so, however long that route is.
 3. Two networks are never called unreachable when such a path joins them.
 4. A domestic pair is listed as a detour exactly when its predicted path passes through a foreign
@@ -24,12 +29,19 @@ None.
 13. Each number in a ranking or a plan is just what the preview would say, with the plan's earlier
     steps entered. No candidate that gains is missing from a ranking, and no step passes over a better
     one. Neither is ever an estimate, and asking for one changes nothing.
+14. When a pair has a predicted route, exactly one of its choices is `preferred`, and it's that route.
+    Asking for them changes nothing.
 
 ## Other rules
 - A route through a peer beats one through a provider. Next the shorter route wins, and then the
   neighbor with the lower AS number.
 - A network passes on only the route that it prefers, as in BGP. So a predicted path isn't always the
   shortest one that climbs, crosses and descends.
+- A choice is `from` and then a neighbor's own predicted path. A neighbor is left out if it has no route,
+  or if that would break rule 1, even if it has another path that wouldn't. So a pair with no route has
+  no choices.
+- In a request for choices, an end that isn't an AS number is a malformed parameter, and gets 400. Other
+  routes give 404 for one in their path.
 - A pair has a direction. A to B and B to A count as two, since their paths may differ.
 - A network is in one country, written as two capital letters. A study's country never changes.
 - A ring of networks that are each other's providers is accepted, since measured data can have one.
