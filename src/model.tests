@@ -55,7 +55,8 @@ pub fn paths_to(deals: [Deal], destination: Int) -> List<List<Int>?> {
   }
 }
 
-fn choice(deals: [Deal], paths: [List<Int>?], source: Int) -> List<Int>? {
+// Returns `source` followed by each other network's path, wherever that's allowed.
+pub fn choices(deals: [Deal], paths: [List<Int>?], source: Int) -> List<List<Int>> {
   var offers = List<List<Int>>()
   for theirs in paths {
     var path: List<Int> = [source]
@@ -63,7 +64,10 @@ fn choice(deals: [Deal], paths: [List<Int>?], source: Int) -> List<Int>? {
     if is_allowed(deals, path) { offers.push(path) }
   }
 
-  offers.min_by(
-    path => (cost(deals, source, path[1]) else panic("it's allowed"), path.size, path[1])
-  )
+  offers
+}
+
+fn choice(deals: [Deal], paths: [List<Int>?], source: Int) -> List<Int>? {
+  choices(deals, paths, source)
+    .min_by(path => (cost(deals, source, path[1]) else panic("it's allowed"), path.size, path[1]))
 }

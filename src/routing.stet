@@ -388,3 +388,28 @@ pub proof fn no_path_is_overlooked(routes: Routes, path: [Size]) {
 
   if path.size > 1 { no_path_is_overlooked(routes, path[1..]) }
 }
+
+// ## Offers
+
+// A neighbor that would carry a network's traffic, and what it is to that network.
+pub data Offer { neighbor: Size, via: Via }
+
+// Returns the neighbors whose routes `source` could take, lowest first. A route that isn't shared
+// with it is no offer, and nor is one that leads back through it. No path is followed, so this
+// takes time in proportion to the size of the graph, however long they are.
+pub fn Routes.offers(self, source: Size) -> List<Offer> {
+  require source < @size()
+
+  var is_source = List.filled(@size(), false), offers = List<Offer>()
+  is_source[source] = true
+  leads_back = @pass_through(is_source)
+  for neighbor in 0..@size() {
+    via = @graph.step(source, neighbor) else continue
+    theirs = @from(neighbor) else continue
+    if is_shared(theirs.via, via) and not leads_back[neighbor] {
+      offers.push(Offer { neighbor, via })
+    }
+  }
+
+  offers
+}
