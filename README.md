@@ -34,6 +34,7 @@ In a shell with the same ADMIN_TOKEN, enter two Chilean networks that share a pr
       {"a": 9, "kind": "provider_of", "b": 2}]}'
 
     api "$ann" /studies/1/routes/1/2           # the path is [1,9,2]
+    api "$ann" /studies/1/routes/1/2/choices   # 9 is the only neighbor, with "preferred":true
     api "$ann" /studies/1/detours              # both directions go abroad
     api "$ann" /studies/1/peering-preview/1/2  # "brought_home":2
     api "$ann" /studies/1/peering-ranking      # 1 with 2 is the only candidate, with "gain":2
@@ -64,6 +65,7 @@ author may call the others.
 | `POST /relationships` | Adds or replaces `{relationships: [{a, kind, b}]}`. A kind is `provider_of` or `peer_of` |
 | `GET /relationships?asn=`, `DELETE /relationships/:a/:b` | Lists them, or deletes one |
 | `GET /routes/:from`, `GET /routes/:from/:to` | Predicts the path to every other network, or to one, and the countries that it passes through |
+| `GET /routes/:from/:to/choices` | Predicts the path through each neighbor of `from`, the lowest first and up to 100 on a page. An item has a route's fields, its `neighbor`, and whether it's the `preferred` one that `from` takes today |
 | `GET /detours` | Counts the domestic pairs that stay at home, go abroad or are unreachable. Lists those that go abroad, each with a `reason`: `no_domestic_path` or `domestic_path_not_preferred` |
 | `GET /peering-preview/:a/:b` | Counts the pairs that would be `brought_home`, `sent_abroad` or `newly_connected`, and lists their paths before and after |
 | `GET /peering-ranking?asn=&among=` | Lists each candidate that gains, the best first, as `{a, b, gain, brought_home, sent_abroad, newly_connected}`. Each page has the list's `total`, and the detours' totals as `before` |
@@ -73,6 +75,10 @@ author may call the others.
 | `POST /observations` | Reports `{path: [asn, …]}`. Send an `idempotency-key` header so that a retry counts once |
 | `GET /observations?probe_id=`, `DELETE /observations/:id` | Lists each with its prediction and verdict, or deletes one |
 | `GET /comparison?probe_id=` | Counts the verdicts |
+
+A *choice* is `from`, followed by a neighbor's own predicted path. It keeps the rules of any predicted
+path, so a neighbor is left out if its path leads back through `from`. So is a peer or a customer whose
+path starts with a peer or a provider of its own, since nobody would pay it for that traffic.
 
 A *candidate* is two domestic networks that have no relationship, and its *gain* is its preview's
 `brought_home` minus `sent_abroad`. Among equal gains, the lower `a` comes first, and then the lower

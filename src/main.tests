@@ -308,6 +308,141 @@ test "a route follows a change at once, and prefers a customer to a direct peer"
   })
 }
 
+// ## Choices
+
+// AS1 reaches AS2 through a foreign customer, though it has a peer at home. AS6 is alone.
+fn add_study_with_choices(researcher: TestClient) -> Text {
+  study = add_study(researcher)
+  networks = ["1 CL", "2 CL", "3 CL", "4 CL", "5 CL", "6 CL", "8 AR", "9 US"]
+  _ = put_networks(researcher, study, networks)
+  _ = put_relationships(researcher, study, [
+    "1 provider_of 8", "1 peer_of 3", "3 provider_of 2", "5 provider_of 2", "8 provider_of 2",
+    "9 provider_of 2", "9 provider_of 1", "4 peer_of 2",
+  ])
+  study
+}
+
+fn choice(via: Str, path: [Int], abroad: [Text], preferred: Bool = false) -> Text {
+  json.object()
+    .int("from", path[0])
+    .int("to", path[path.size - 1])
+    .text("via", via)
+    .put("path", path)
+    .put("abroad", abroad)
+    .int("neighbor", path[1])
+    .put("preferred", preferred)
+    .finish()
+}
+
+fn expect_last_page(reply: Reply, items: [Text]) {
+  expect reply.body == "\{\"items\":[{items.join(",")}]}"
+}
+
+test "a network's choices come in the order of its neighbors, wherever a page ends" {
+  with_server(() => {
+    ann = add_researcher("ann")
+    list = "{add_study_with_choices(ann)}/routes/1/2/choices"
+    items = [
+      choice("peer", [1, 3, 2], []),
+      choice("customer", [1, 8, 2], ["AR"], preferred: true),
+      choice("provider", [1, 9, 2], ["US"]),
+    ]
+    expect_last_page(ann.get(list), items)
+    expect_last_page(ann.get("{list}?limit=3"), items)
+    expect all_items(ann, "{list}?limit=1") == items[..]
+
+    first = ann.get("{list}?limit=2")
+    expect first.int_at("items.size") == 2
+    expect_last_page(ann.get("{list}?limit=2&after={first.text_at("next")}"), items[2..])
+  })
+}
+
+test "a neighbor with no route is no choice, and either end may be foreign" {
+  with_server(() => {
+    ann = add_researcher("ann")
+    routes = "{add_study_with_choices(ann)}/routes"
+    expect_last_page(ann.get("{routes}/2/1/choices"), [
+      choice("provider", [2, 3, 1], [], preferred: true),
+      choice("provider", [2, 8, 1], ["AR"]),
+      choice("provider", [2, 9, 1], ["US"]),
+    ])
+    expect_last_page(ann.get("{routes}/9/2/choices"), [
+      choice("customer", [9, 1, 8, 2], ["AR"]),
+      choice("customer", [9, 2], [], preferred: true),
+    ])
+    expect_last_page(ann.get("{routes}/1/6/choices"), [])
+    expect_last_page(ann.get("{routes}/6/1/choices"), [])
+  })
+}
+
+test "choices follow a change at once, and asking for them saves nothing" {
+  with_server(() => {
+    ann = add_researcher("ann")
+    study = add_study_with_choices(ann)
+    shown = ["relationships", "routes/1"].map(list => ann.get("{study}/{list}").body)
+    expect ann.get("{study}/routes/1/2/choices").int_at("items.size") == 3
+    expect ["relationships", "routes/1"].map(list => ann.get("{study}/{list}").body) == shown
+
+    _ = ann.delete("{study}/relationships/1/8")
+    _ = ann.delete("{study}/relationships/8/2")
+    expect_last_page(ann.get("{study}/routes/1/2/choices"), [
+      choice("peer", [1, 3, 2], [], preferred: true),
+      choice("provider", [1, 9, 2], ["US"]),
+    ])
+  })
+}
+
+test "no choice loops or is carried for free, and those that would take up no room on a page" {
+  with_server(() => {
+    ann = add_researcher("ann")
+    routes = "{add_study_with_choices(ann)}/routes"
+
+    // The route of its provider, 9, is [9, 1, 8]. That of its peer, 3, is [3, 1, 8].
+    expect_last_page(ann.get("{routes}/1/8/choices?limit=1"), [
+      choice("customer", [1, 8], [], preferred: true),
+    ])
+
+    // Its customer, 2, would have to pay 9 for the traffic, and its peer, 1, would too.
+    expect ann.get("{routes}/2/9").json_at("path") == "[2,9]"
+    expect_last_page(ann.get("{routes}/3/9/choices"), [])
+    expect_last_page(ann.get("{routes}/8/9/choices"), [
+      choice("provider", [8, 1, 9], [], preferred: true),
+    ])
+  })
+}
+
+test "choices are refused if the request is malformed, or else if an end is missing" {
+  with_server(() => {
+    ann = add_researcher("ann")
+    routes = "{add_study_with_choices(ann)}/routes"
+    for ends in ["1/1", "77/77", "1/01", "x/2", "77/x", "0/2", "1/4294967296"] {
+      expect ann.get("{routes}/{ends}/choices").status() == 400
+    }
+
+    for bad in ["limit=0", "limit=x", "after=x", "after=0", "after=1-2"] {
+      expect ann.get("{routes}/1/2/choices?{bad}").status() == 400
+      expect ann.get("{routes}/1/77/choices?{bad}").status() == 400
+    }
+
+    for ends in ["1/77", "77/1"] { expect ann.get("{routes}/{ends}/choices").status() == 404 }
+  })
+}
+
+test "only a study's author gets its choices, whatever is asked" {
+  with_server(() => {
+    (ann, bo) = (add_researcher("ann"), add_researcher("bo"))
+    study = add_study_with_choices(ann)
+    callers = [(bo, 404), (admin(), 403), (add_probe(ann, study, 1), 403), (anonymous(), 401)]
+    for asked in [
+      "1/2/choices", "1/1/choices", "1/77/choices", "x/2/choices", "1/2/choices?limit=0",
+    ] {
+      for (caller, status) in callers {
+        expect caller.get("{study}/routes/{asked}").status() == status
+      }
+    }
+  })
+}
+
 // ## Detours
 
 test "the domestic pairs that detour abroad are counted and listed" {
@@ -947,6 +1082,8 @@ fn set_up_researcher(name: Str) -> Customer {
   }
 
   _ = put_relationships(researcher, study, ["{a} peer_of {c}"])
+  choices = "{study}/routes/{a}/{c}/choices"
+  _ = researcher.get("{choices}?after={researcher.get("{choices}?limit=1").text_at("next")}")
   _ = researcher.delete("{study}/relationships/{a}/{c}")
 
   probe = add_probe(researcher, study, a, "{name}'s probe")
@@ -986,7 +1123,7 @@ test "each route keeps researchers apart" {
 // The test above knows a leak by a name or a number. This one would also notice a count, an order
 // or a refusal. Both studies have the same AS numbers, so a statement that mixed them would show.
 test "nobody else can tell what a researcher has entered, not even their own probe" {
-  set_time_limit(5m)
+  set_time_limit(15m)  // Each caller tries every pair of networks with every word of the scene.
   two_worlds.run(with_server, worlds => {
     (ann, bo) = (add_researcher("ann"), add_researcher("bo"))
     (hers, his) = (add_chile(ann), add_chile(bo))
@@ -1001,6 +1138,7 @@ test "nobody else can tell what a researcher has entered, not even their own pro
       _ = put_relationships(bo, study, ["6 peer_of 1"])
       _ = bo.post("{study}/probes", `{"name":"lost","asn":6}`)
       worlds.also_get(["{study}/routes/5/6", "{study}/routes/3/4", "{study}/peering-preview/1/2"])
+      worlds.also_get(["{study}/routes/1/4/choices"])
     }
   })
 }

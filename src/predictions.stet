@@ -5,14 +5,16 @@ import server/http
 import server/owned
 import server/verbs { Verbs }
 import ./access { Author, Identity }
+import ./choices { Choice, Window }
 import ./loading
-import ./terms { Asn }
+import ./terms { Asn, parse_asn }
 import ./topology { Network, Prediction }
 
 pub fn add_routes(edit router: http.Router<Identity>) {
   router.with(terms.analysis_limits, group => {
     group.read("GET /studies/:study/routes/:from", list_routes)
     group.read("GET /studies/:study/routes/:from/:to", show_route)
+    group.read("GET /studies/:study/routes/:from/:to/choices", list_choices)
   })
 }
 
@@ -41,4 +43,34 @@ fn list_routes(
   }))
 
   Page { items, next: others.next }
+}
+
+type Paging = owned.Wanted<100>
+
+fn window_of(paging: Paging) -> Window {
+  wanted = paging.page()
+  text = wanted.after else return Window { after: none, limit: wanted.limit }
+  after = parse_asn(text) else fail error.bad_request("`after` isn't a page's `next`")
+  Window { after, limit: wanted.limit }
+}
+
+// Left to itself, the router would answer 404 for a malformed end.
+fn end_of(sent: http.Later<Asn>) -> Asn {
+  sent.read() catch _ { fail error.bad_request("each end has to be an AS number") }
+}
+
+fn list_choices(
+  author: Author,
+  request: http.Request,
+  from: http.Later<Asn>,
+  to: http.Later<Asn>,
+  paging: Paging,
+) -> Page<Choice> {
+  (first, last, window) = (end_of(from), end_of(to), window_of(paging))
+  if first == last { fail error.bad_request("AS{first} can't be at both ends") }
+
+  loaded = db.snapshot(tx => loading.load_above(author, edit tx, [first, last]))
+  source = error.found(loaded.number_of(first))
+  destination = error.found(loaded.number_of(last))
+  request.compute(() => choices.list(loaded, source, destination, window))
 }
