@@ -443,6 +443,17 @@ test "only a study's author gets its choices, whatever is asked" {
   })
 }
 
+test "choices agree with the model on made-up studies" {
+  set_time_limit(120s)
+  with_server(() => {
+    ann = add_researcher("ann")
+    for seed in 0..60 {
+      world = worlds.draw(u64(seed))
+      world.expect_choices(ann, world.enter(ann), seed % model.size)
+    }
+  })
+}
+
 // ## Detours
 
 test "the domestic pairs that detour abroad are counted and listed" {

@@ -68,6 +68,19 @@ pub fn World.expect_routes(self, researcher: TestClient, study: Str, from: Int) 
   }
 }
 
+pub fn World.expect_choices(self, researcher: TestClient, study: Str, from: Int) {
+  for to in 0..model.size {
+    if to == from { continue }
+    reply = researcher.get("{study}/routes/{from + 1}/{to + 1}/choices")
+    paths = model.choices(@deals, model.paths_to(@deals, to), from)
+    expect reply.int_at("items.size") == paths.size
+    for at, path in paths {
+      expect reply.json_at("items.{at}.path") == as_json(path)
+      expect reply.json_at("items.{at}.preferred") == "{@path(from, to) == path}"
+    }
+  }
+}
+
 pub fn World.expect_detours(self, researcher: TestClient, study: Str) {
   (reply, pairs) = (researcher.get("{study}/detours"), @domestic_pairs())
   for fate in ["at_home", "abroad", "unreachable"] {

@@ -5,7 +5,7 @@ show. The studies share a database and many AS numbers, so a row of the wrong on
 import collections
 import random
 
-from model import EFFECTS, VERDICTS, Study, tally
+from model import EFFECTS, VERDICTS, VIAS, Study, tally
 from service import call, enter, network, new_service
 
 ASNS = [1, 2**31 - 1, 2**31, 2**32 - 1] + random.Random(0).sample(range(2, 2**31 - 1), 10_000)
@@ -68,6 +68,22 @@ def expect_routes(token, study, model, rng):
     if len(asns) <= 100:
         expected = [model.prediction(asns[3], to) for to in asns if to != asns[3]]
         assert all_pages(token, f"{study}/routes/{asns[3]}", 7)["items"] == expected
+
+
+def expect_choices(token, study, model, rng):
+    """Some sources are above the destination, since their neighbors' routes often lead back."""
+    asns = sorted(model.countries)
+    to = rng.choice(asns)
+    for source in rng.sample(asns, 6) + (model.path(rng.choice(asns), to) or [])[-4:]:
+        if source != to:
+            expected = model.choices(source, to)
+            listed = all_pages(token, f"{study}/routes/{source}/{to}/choices", rng.randint(1, 9))
+            assert listed == {"items": expected}, expected
+            assert sum(item["preferred"] for item in expected) == bool(model.path(source, to))
+            met.update(f"choice of a {item['via']}" for item in expected if not item["preferred"])
+            met.update(
+                "loop left out" if source in path[1:] else "free ride left out"
+                for path in model.through_neighbors(source, to) if model.verdict(path) == "breaks_rules")
 
 
 def expect_detours(token, study, model, rng):
@@ -147,7 +163,9 @@ with new_service() as ann:
         for _ in range(3 if size < 500 else 1):
             model = expect_preview(ann, study, model, rng)
         expect_verdicts(ann, study, model, rng)
+        expect_choices(ann, study, model, rng)
 
 kinds = ["customer", "peer", "provider", "long path", "no_domestic_path", "domestic_path_not_preferred"]
 kinds += [f"ranked with {effect}" for effect in EFFECTS.values()] + ["whole plan", "short plan"]
+kinds += [f"choice of a {via}" for via in VIAS] + ["loop left out", "free ride left out"]
 assert all(met[kind] for kind in [*kinds, *EFFECTS.values(), *VERDICTS]), met

@@ -51,6 +51,16 @@ class Study:
         via = VIAS[self.sees[source][path[1]]] if path and source != to else None
         return {"from": source, "to": to, "via": via, "path": path, "abroad": self.abroad(path or [])}
 
+    def through_neighbors(self, source, to):
+        """Returns `source` followed by each neighbor's path, even where that breaks the rules."""
+        return [[source] + path for asn in sorted(self.sees[source]) if (path := self.path(asn, to))]
+
+    def choices(self, source, to):
+        return [{
+            "from": source, "to": to, "via": VIAS[self.sees[source][path[1]]], "path": path,
+            "abroad": self.abroad(path), "neighbor": path[1], "preferred": path == self.path(source, to),
+        } for path in self.through_neighbors(source, to) if self.verdict(path) != "breaks_rules"]
+
     def fate(self, pair):
         path = self.path(*pair)
         return "unreachable" if not path else "abroad" if self.abroad(path) else "at_home"
