@@ -226,11 +226,11 @@ pub fn Topology.describe(self, routes: Routes, from: Size) -> Prediction {
 pub fn Topology.countries_abroad(self, path: [Asn]) -> List<Country> {
   claim @are_abroad(result, path)
 
-  var countries = List<Country>()
+  var countries = Set<Country>()  // It keeps its order, and a long path may enter hundreds.
   for at in 1..path.size - 1 {
     country = @networks[@number_of(path[at]) else continue].country
-    if country != @home { countries.push_unique(country) }
+    if country != @home { countries.add(country) }
   }
 
-  countries
+  countries.keys()
 }

@@ -39,6 +39,8 @@ def run(token):
     path = call(token, f"{study}/routes/99800/100000")["path"]
     assert path[0] == 99_800 and path[-1] == 100_000
     assert all(route["path"] for route in call(token, f"{study}/routes/99800")["items"])
+    choices = call(token, f"{study}/routes/99800/100000/choices")["items"]
+    assert [choice["path"] for choice in choices if choice["preferred"]] == [path]
 
     totals = call(token, f"{study}/detours")["totals"]
     assert totals["at_home"] + totals["abroad"] == 500 * 499

@@ -107,6 +107,7 @@ def routes(token, study):
     """These two have few networks above them, whatever the shape."""
     for _ in range(TIMES):
         call(token, f"{study}/routes/{SIZE - 1}/{SIZE}")
+        call(token, f"{study}/routes/{SIZE - 1}/{SIZE}/choices")
 
 
 def rows_read(belief, shape):

@@ -82,10 +82,10 @@ def add_study(token):
     return f"/studies/{call(token, '/studies', {'name': 'World'}, 201)['id']}"
 
 
-def enter(token, path, name, rows):
+def enter(token, path, name, rows, batch=20_000):
     started = time.time()
-    for at in range(0, len(rows), 20_000):
-        call(token, f"{path}/{name}", {name: rows[at:at + 20_000]}, 204)
+    for at in range(0, len(rows), batch):
+        call(token, f"{path}/{name}", {name: rows[at:at + batch]}, 204)
     print(f"{time.time() - started:6.2f} s  entering {len(rows)} {name}", flush=True)
 
 
