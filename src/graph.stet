@@ -37,6 +37,17 @@ pub spec fn is_step(links: [Link], from: Size, via: Via, to: Size) -> Bool {
   }
 }
 
+// The database sees to this. Without it, a step of a path could be of two kinds.
+pub spec fn has_one_link_for_each_pair(links: [Link]) -> Bool {
+  every one in links {
+    one.a != one.b and every other in links {
+      if (one.a == other.a and one.b == other.b) or (one.a == other.b and one.b == other.a) {
+        one == other
+      }
+    }
+  }
+}
+
 fn Neighbors.seeing_it_as(self, via: Via) -> [Size] {
   match via {
     :customer => @providers

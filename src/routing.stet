@@ -1,8 +1,8 @@
 // Works out every network's preferred route to one destination. As in BGP, a network chooses among
 // the routes that its neighbors have chosen and are willing to share.
-part proofs/parts
+part proofs/offers, proofs/parts
 
-import ./graph { Graph, Link, Via, is_step }
+import ./graph { Graph, Link, Via, has_one_link_for_each_pair, is_step }
 
 // `next` is the neighbor that gets the traffic. The destination's own route has no hops, and counts
 // as a customer's, since it's shared with everyone as those are.
@@ -394,16 +394,58 @@ pub proof fn no_path_is_overlooked(routes: Routes, path: [Size]) {
 // A neighbor that would carry a network's traffic, and what it is to that network.
 pub data Offer { neighbor: Size, via: Via }
 
+// Whether `source`, followed by the neighbor's own path, keeps the rules of a predicted path.
+pub spec fn Routes.may_go_through(self, source: Size, neighbor: Size) -> Bool {
+  opaque
+  neighbor < @size()
+    and @path(neighbor) is some(theirs)
+    and climbs_crosses_descends(@graph.links, [source] + theirs)
+    and not theirs.has(source)
+}
+
 // Returns the neighbors whose routes `source` could take, lowest first. A route that isn't shared
 // with it is no offer, and nor is one that leads back through it. No path is followed, so this
 // takes time in proportion to the size of the graph, however long they are.
 pub fn Routes.offers(self, source: Size) -> List<Offer> {
   require source < @size()
+  claim every i in 0..result.size {
+    every j in 0..i { result[j].neighbor < result[i].neighbor }
+  }
+
+  claim every offer in result {
+    offer.neighbor < @size()
+      and @may_go_through(source, offer.neighbor)
+      and is_step(@graph.links, source, offer.via, offer.neighbor)
+  }
+
+  claim if has_one_link_for_each_pair(@graph.links) {
+    every neighbor in 0..@size() {
+      if @may_go_through(source, neighbor) {
+        any offer in result { offer.neighbor == neighbor }
+      }
+    }
+  }
 
   var is_source = List.filled(@size(), false), offers = List<Offer>()
   is_source[source] = true
   leads_back = @pass_through(is_source)
   for neighbor in 0..@size() {
+    invariant every offer in offers {
+      offer.neighbor < neighbor
+        and @may_go_through(source, offer.neighbor)
+        and is_step(@graph.links, source, offer.via, offer.neighbor)
+    }
+
+    invariant if has_one_link_for_each_pair(@graph.links) {
+      every done in 0..neighbor {
+        if @may_go_through(source, done) {
+          any offer in offers { offer.neighbor == done }
+        }
+      }
+    }
+
+    proof shared_routes_keep_the_rules(self, source, neighbor)
+    prove if @path(neighbor) is some(path) { leads_back[neighbor] == path.has(source) }
     via = @graph.step(source, neighbor) else continue
     theirs = @from(neighbor) else continue
     if is_shared(theirs.via, via) and not leads_back[neighbor] {

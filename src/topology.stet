@@ -228,6 +228,13 @@ pub fn Topology.countries_abroad(self, path: [Asn]) -> List<Country> {
 
   var countries = Set<Country>()  // It keeps its order, and a long path may enter hundreds.
   for at in 1..path.size - 1 {
+    invariant every country: Country {
+      countries.has(country)
+        == (country != @home and any done in 1..at {
+          @number_of(path[done]) is some(number) and @networks[number].country == country
+        })
+    }
+
     country = @networks[@number_of(path[at]) else continue].country
     if country != @home { countries.add(country) }
   }

@@ -2,7 +2,7 @@
 part proofs/verdicts
 
 import json { Json }
-import ./graph { Link, Via }
+import ./graph { Via, has_one_link_for_each_pair }
 import ./observations { Observation }
 import ./relationships { Relationship }
 import ./routing { Routes, climbs_crosses_descends }
@@ -42,17 +42,6 @@ spec fn repeats(path: [Asn]) -> Bool {
 
 spec fn numbers_of(study: Topology, path: [Asn]) -> [Size] {
   path.map(asn => study.number_of(asn) else 0)
-}
-
-// The database sees to this. Without it, a step of a path could be of two kinds.
-spec fn has_one_link_for_each_pair(links: [Link]) -> Bool {
-  every one in links {
-    one.a != one.b and every other in links {
-      if (one.a == other.a and one.b == other.b) or (one.a == other.b and one.b == other.a) {
-        one == other
-      }
-    }
-  }
 }
 
 // It's the prediction for the path's two ends, or none if the study lacks its destination.
