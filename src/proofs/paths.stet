@@ -60,7 +60,32 @@ pub proof fn loading_a_part_is_enough(
   require loaded.number_of(from) is not none and loaded.number_of(to) is not none
   claim loaded.path(from, to) == whole.path(from, to)
 
-  places = loaded.networks.map(network => whole.number_of(network.asn) else 0)
+  places = places_in(whole, loaded)
+  what_is_loaded_is_closed(loaded, loaded_rows, whole, rows, places)
+  if loaded.number_of(from) is some(source) and loaded.number_of(to) is some(destination) {
+    routing.part_has_the_same_path(loaded.graph, whole.graph, places, source, destination)
+  }
+}
+
+// The number that each loaded network has in the whole.
+pub spec fn places_in(whole: Topology, loaded: Topology) -> [Size] {
+  loaded.networks.map(network => whole.number_of(network.asn) else 0)
+}
+
+pub proof fn what_is_loaded_is_closed(
+  loaded: Topology,
+  loaded_rows: [Relationship],
+  whole: Topology,
+  rows: [Relationship],
+  places: [Size],
+) {
+  require is_loaded_from(loaded, loaded_rows, whole, rows) and places == places_in(whole, loaded)
+  claim places.size == loaded.networks.size and every i, place in places {
+    place < whole.networks.size and whole.networks[place] == loaded.networks[i]
+  }
+
+  claim routing.is_closed_part(loaded.graph, whole.graph, places)
+
   prove places.size == loaded.networks.size and every i, place in places {
     place < whole.networks.size and whole.networks[place] == loaded.networks[i]
   }
@@ -83,10 +108,6 @@ pub proof fn loading_a_part_is_enough(
 
     prove loaded.number_of(row.b) is not none and rows.has(row) and loaded_rows.has(row)
     prove loaded.number_of(row.a) is some(a) and places[a] == link.a
-  }
-
-  if loaded.number_of(from) is some(source) and loaded.number_of(to) is some(destination) {
-    routing.part_has_the_same_path(loaded.graph, whole.graph, places, source, destination)
   }
 }
 
@@ -153,7 +174,7 @@ proof fn steps_are_the_rows(study: Topology, rows: [Relationship]) {
   }
 }
 
-proof fn same_steps(study: Topology, rows: [Relationship], numbers: [Size], path: [Asn]) {
+pub proof fn same_steps(study: Topology, rows: [Relationship], numbers: [Size], path: [Asn]) {
   require has_links_of(study.graph.links, study.networks, rows) and numbers.size == path.size
   require every i, number in numbers {
     number < study.networks.size and study.networks[number].asn == path[i]
