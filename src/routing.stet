@@ -445,7 +445,6 @@ pub fn Routes.offers(self, source: Size) -> List<Offer> {
     }
 
     proof shared_routes_keep_the_rules(self, source, neighbor)
-    prove if @path(neighbor) is some(path) { leads_back[neighbor] == path.has(source) }
     via = @graph.step(source, neighbor) else continue
     theirs = @from(neighbor) else continue
     if is_shared(theirs.via, via) and not leads_back[neighbor] {

@@ -65,13 +65,10 @@ pub proof fn loading_the_ends_is_enough(
   places = topology.places_in(whole, loaded)
   topology.what_is_loaded_is_closed(loaded, loaded_rows, whole, rows, places)
   if loaded.number_of(from) is some(source) and loaded.number_of(to) is some(destination) {
-    prove whole.number_of(from) == places[source] and whole.number_of(to) == places[destination]
     if loaded.number_of(neighbor) is some(next) {
-      prove whole.number_of(neighbor) == places[next]
       routing.part_has_the_same_offers(loaded.graph, whole.graph, places, source, destination, next)
       topology.loading_a_part_is_enough(loaded, loaded_rows, whole, rows, neighbor, to)
     } else if whole.number_of(neighbor) is some(place) {
-      prove not places.has(place)
       routing.part_has_every_offer(loaded.graph, whole.graph, places, source, destination, place)
     }
   }

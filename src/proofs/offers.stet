@@ -32,9 +32,6 @@ proof fn shared_routes_keep_the_rules(routes: Routes, source: Size, neighbor: Si
     one_more_step(links, source, theirs)
     prove routes.may_go_through(source, neighbor)
       == (climbs_crosses_descends(links, path) and not theirs.has(source))
-    prove if has_one_link_for_each_pair(links) and only_descends(links, theirs, from: 0) {
-      route.via == :customer
-    }
   }
 }
 
@@ -44,12 +41,6 @@ proof fn one_more_step(links: [Link], source: Size, rest: [Size]) {
     == (is_step(links, source, :provider, rest[0])
       or ((is_step(links, source, :peer, rest[0]) or is_step(links, source, :customer, rest[0]))
         and only_descends(links, rest, from: 0)))
-
-  path = [source] + rest
-  prove every i in 0..rest.size { path[i + 1] == rest[i] }
-  prove every i in 0..rest.size {
-    only_descends(links, path, from: i + 1) == only_descends(links, rest, from: i)
-  }
 }
 
 proof fn customer_routes_descend(routes: Routes, path: [Size]) {
@@ -73,9 +64,7 @@ pub proof fn the_route_is_an_offer(routes: Routes, source: Size) {
   if routes.from(source) is some(route)
       and routes.path(source) is some(path)
       and routes.path(route.next) is some(theirs) {
-    prove path.size == theirs.size + 1
     prove every i in 0..theirs.size { theirs[i] == path[i + 1] }
-    prove path == [source] + theirs
   }
 }
 
@@ -93,7 +82,6 @@ pub proof fn part_has_every_offer(
 
   routes = routes_to(whole, places[to])
   if routes.may_go_through(places[from], place) and routes.path(place) is some(path) {
-    one_more_step(whole.links, places[from], path)
     if only_descends(whole.links, path, from: 0) { descends_within(whole, places, path) }
   }
 }
@@ -115,9 +103,7 @@ pub proof fn part_has_the_same_offers(
   if path_between(piece, neighbor, to) is some(path)
       and path_between(whole, places[neighbor], places[to]) is some(same) {
     same_rules_in_part(piece, whole, places, [from] + path, [places[from]] + same)
-    prove path.has(from) == same.has(places[from]) by {
-      prove every i, network in path { (network == from) == (same[i] == places[from]) }
-    }
+    prove path.has(from) == same.has(places[from])
   }
 }
 
@@ -131,13 +117,6 @@ proof fn same_rules_in_part(
   require is_closed_part(piece, whole, places) and same.size == path.size
   require every i, network in path { network < places.size and same[i] == places[network] }
   claim climbs_crosses_descends(piece.links, path) == climbs_crosses_descends(whole.links, same)
-
-  prove every i in 1..path.size {
-    every via: Via {
-      is_step(piece.links, path[i - 1], via, path[i])
-        == is_step(whole.links, same[i - 1], via, same[i])
-    }
-  }
 }
 
 proof fn descends_within(whole: Graph, places: [Size], path: [Size]) {

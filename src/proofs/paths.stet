@@ -86,17 +86,6 @@ pub proof fn what_is_loaded_is_closed(
 
   claim routing.is_closed_part(loaded.graph, whole.graph, places)
 
-  prove places.size == loaded.networks.size and every i, place in places {
-    place < whole.networks.size and whole.networks[place] == loaded.networks[i]
-  }
-
-  prove every link: Link {
-    if link.a < places.size and link.b < places.size {
-      loaded.graph.links.has(link)
-        == whole.graph.links.has(Link { a: places[link.a], kind: link.kind, b: places[link.b] })
-    }
-  }
-
   prove every link in whole.graph.links {
     if link.kind == :provider_of and places.has(link.b) { places.has(link.a) }
   } by {
@@ -107,7 +96,6 @@ pub proof fn what_is_loaded_is_closed(
     }
 
     prove loaded.number_of(row.b) is not none and rows.has(row) and loaded_rows.has(row)
-    prove loaded.number_of(row.a) is some(a) and places[a] == link.a
   }
 }
 
