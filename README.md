@@ -119,6 +119,11 @@ The numbers are those of the rules in NOTES.md.
   search always ends (src/routing.stet, src/proofs/paths.stet).
 - Loading a part of a study changes no path between that part's networks, if it has their providers
   and the relationships among them all (src/proofs/paths.stet, src/proofs/parts.stet).
+- A choice is `from` and then a neighbor's predicted path, with its own `via` and countries, and it
+  keeps the same rules as any path (1). Every neighbor that gives such a path is on one of the pages, in
+  order and once (10). When a pair has a route, just one choice is `preferred`, and it's that route (14).
+  The part that's loaded for that route has the same choices as the whole study (src/choices.stet,
+  src/proofs/choices.stet). That none is missing relies on the database to keep rule 6.
 - The detours' totals count each domestic pair once. The list has just the pairs whose predicted path
   has a foreign network, with that path and its countries (4). The reason is `no_domestic_path` just
   when no allowed path stays at home (src/surveys.stet).
@@ -139,7 +144,7 @@ The numbers are those of the rules in NOTES.md.
 The proofs don't see what a SQL statement returns, or which networks a handler asks for, or the order
 of the countries in `abroad`. Nor do they say just when a comparison is refused as too large: they'd
 allow a limit that counted each observation, and not each destination. They say nothing of when a
-ranking or a plan is refused, how long it takes, or how its query is read.
+ranking, a plan or a request for choices is refused, how long it takes, or how its query is read.
 
 **Checked at run time:**
 - The database refuses a second relationship for a pair, or one from a network to itself (6). It also
@@ -148,8 +153,9 @@ ranking or a plan is refused, how long it takes, or how its query is read.
   that wasn't, or have a network twice, or if an observation was left without a verdict.
 - A page of a table fails with 500 if it would end between two rows that tie.
 
-**Checked by the compiler:** a preview, a ranking and a plan are read-only routes, so they can't save
-anything (5, 13). Each list of rows but the relationships is sorted by a column of a unique key (10).
+**Checked by the compiler:** a preview, a ranking, a plan and a list of choices are read-only routes, so
+they can't save anything (5, 13, 14). Each list of rows but the relationships is sorted by a column of a
+unique key (10).
 
 **Only tested,** through the real server and database:
 - That the statements read the right rows, and the handlers send the right replies. Those are compared
@@ -171,6 +177,9 @@ anything (5, 13). Each list of rows but the relationships is sorted by a column 
   relationships, it expects a page within 10 s and 20 steps within a minute. They take about 2 s and
   4 s. If all 80,000 are above the domestic networks, a page takes as long as the detours, 10 to 20 s.
   At the limit, the slowest plan that was tried by hand took 45 s.
+- How long a page of choices takes. test/choices.py expects one within 10 s in three studies of 100,000
+  networks. It takes about as long as the one route, 0.7 s. A page of 100 paths that each pass through
+  nearly every network is 110 MB, and takes about 2 s.
 - That a comparison's limit counts each destination once (test/repeats.py).
 - That the quotas' counts, which triggers keep, are those of the rows (11).
 - That a small write or a prediction reads few rows of a large study (11, 12), and only on Postgres 15.
