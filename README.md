@@ -109,42 +109,46 @@ over 600 million, whatever the filters and steps:
 ## What's proved, and what's only tested
 The numbers are those of the rules in NOTES.md.
 
-**Proved,** for any rows that have been read, up to the reply before it's written as JSON:
+**Proved,** of the code that works out an answer from the rows that were read:
 - The graph has just the relationships among the networks that were read, and a network is foreign
   just when its country isn't the study's (src/topology.stet).
 - A predicted path joins its two ends by those relationships. It climbs through providers, crosses at
   most one peer link and then only descends, and never repeats a network (1). If any such path joins
-  two networks, one is predicted (3). If one only descends, the predicted path starts with a customer,
-  however short the others are (2). No neighbor offers a network a better route than its own, and the
-  search always ends (src/routing.stet, src/proofs/paths.stet).
-- Loading a part of a study changes no path between that part's networks, if it has their providers
-  and the relationships among them all (src/proofs/paths.stet, src/proofs/parts.stet).
-- A choice is `from` and then a neighbor's predicted path, with its own `via` and countries, and it
-  keeps the same rules as any path (1). Every neighbor that gives such a path is on one of the pages, in
-  order and once (10). When a pair has a route, just one choice is `preferred`, and it's that route (14).
-  The part that's loaded for that route has the same choices as the whole study (src/choices.stet,
-  src/proofs/choices.stet). That none is missing relies on the database to keep rule 6.
+  two networks, one is predicted (3). The search always ends (src/routing.stet, src/proofs/paths.stet).
+- A network that can reach another through a customer does so, however long that route is (2). It
+  always takes the best route that its neighbors offer it.
+- A choice is `from` and then a neighbor's predicted path, with the right `via` and countries, and it
+  keeps the same rules as any path (1). Each neighbor that gives such a path is listed, lowest first.
+  When a pair has a route, just one choice is `preferred`, and it's that route (14, src/choices.stet).
 - The detours' totals count each domestic pair once. The list has just the pairs whose predicted path
   has a foreign network, with that path and its countries (4). The reason is `no_domestic_path` just
   when no allowed path stays at home (src/surveys.stet).
-- A preview's counts and list are just the differences that the peering makes to the domestic pairs,
-  and its paths afterward are those of the whole study with that peering entered (5). No pair loses
-  its route by one.
-- Following `next` through the detours or a preview of an unchanged study skips no pair and repeats
-  none (10, src/pairs.stet). Either is refused as too large just when it's over the limit.
-- A ranking has each candidate that passes the filter and gains, once, and no others. Its counts are
-  those of the preview, and its `total` and `before` are right (13). Its pages are in order, and following
-  `next` skips nothing and repeats nothing, even among equal gains (10, src/rankings.stet).
+- A preview counts and lists just the domestic pairs that the peering would bring home, send abroad or
+  newly connect, with the paths that they'd have once it was entered (5). A new peering never leaves a
+  pair without a route if it had one.
+- A ranking has each candidate that passes the filter and gains, and no others, the best first. Its
+  counts are those of the preview, and its `total` and `before` are right (13, src/rankings.stet).
 - Each step of a plan is the candidate that heads the ranking once the earlier steps are entered, with
   its true counts and totals. A plan ends early only when no candidate gains (13, src/plans.stet).
-- Each verdict is the one in the table above, and a comparison counts them rightly
-  (src/verdicts.stet). This relies on the database to keep rule 6.
-- The one function that adds an observation is only given paths that start at the probe's network (7).
+- Following `next` through the choices, the detours, a preview or a ranking of an unchanged study skips
+  nothing and repeats nothing, even among equal gains (10).
+- Each verdict is the one in the table above, and a comparison counts them rightly (src/verdicts.stet).
+- A question loads only a part of its study. That gives the same paths and choices as the whole study,
+  as long as the part has the two ends, all the networks above them, and the relationships among them
+  all (src/proofs/paths.stet, src/proofs/choices.stet).
+- The detours and a preview are refused as too large just when they're over the limit in NOTES.md.
+- The function that adds an observation is only given paths that start at the probe's network (7).
 
-The proofs don't see what a SQL statement returns, or which networks a handler asks for, or the order
-of the countries in `abroad`. Nor do they say just when a comparison is refused as too large: they'd
-allow a limit that counted each observation, and not each destination. They say nothing of when a
-ranking, a plan or a request for choices is refused, how long it takes, or how its query is read.
+**Where the proofs stop:**
+- Reading a request, loading the right part of its study, and sending the answer are only tested.
+  The pages of the other lists are left to the checks below.
+- The verdicts, and that no choice is missing (even the `preferred` one), rely on the database to keep
+  rule 6.
+- They say that an answer is right, but not that one comes in time. A question that's under its size
+  limit can still get 504 after a minute. REVIEWS.md has a preview and a comparison that did.
+- They don't say just when a comparison, a ranking or a plan is refused as too large.
+- `abroad` is proved to have the right countries. That each comes once, in the order of the path, is
+  only tested.
 
 **Checked at run time:**
 - The database refuses a second relationship for a pair, or one from a network to itself (6). It also
