@@ -48,3 +48,52 @@ All of it was through the built program, on Postgres 15.
 - Studies at the quotas and near the ranking's limit: a ladder, two networks with 99,998 providers, and one
   shaped like the internet. While one researcher had 60 large questions open, another's small requests
   took at most 1.4 s.
+
+## 2027-01-09, a second review, of commit 343247b
+The code is the same as above, and I looked where that review didn't. One more bug, again about a
+comparison's time, and on unlikely input. I saw no wrong answer, lost data or leak.
+
+### Bug: a comparison can get 504 though its one predicted path is short
+- **Input:** the study in case 7 of the choices' ticket. AS1 and AS2 are in CL, and each of AS3 to
+  AS100000, in the US, is a provider of both. A probe in AS1 reports a loop of 64 networks, which is
+  1, 100000, 2, 99999 written 16 times. It does that 100,000 times. Then `GET /comparison`.
+- **Right answer:** 200 with `"breaks_rules": 100000`, in a few seconds. NOTES.md allows such a path and
+  that many reports. There's one destination, so this is a ten-thousandth of the limit.
+- **What it did:** 0.8 s with one report, and 14.5 s with 10,000. With 100,000, on an otherwise idle
+  server, it got 504 after 60 s at both tries. 100,000 reports of [1, 100000, 2] took 5.8 s.
+- **Who meets it:** I saw it only with long reports that keep passing through networks that have about
+  100,000 neighbors, as in a made-up study. It isn't the case above, since the predicted path here is
+  just [1, 99999]. Where ten networks sell to all the rest, 100,000 different reports of 21 networks,
+  through those ten and 10,000 of their customers, took 3.5 s.
+
+### For the owner to decide
+1. **A filter that's misspelled or empty gives the answer for the whole study, with no warning.**
+   `/peering-ranking?ans=4` and `/comparison?probe=7` get 200, unfiltered. So does `/comparison?probe_id=`,
+   as a script would send if its variable weren't set, and the reply has nothing to show whose reports
+   were counted. A ranking refuses an empty `asn=`, and a body's unknown field gets 400. Should these?
+2. **A burst of large questions can fail, and can hold up or fail another researcher's requests.** In a
+   study of 100,000 networks that each have about ten providers, one route takes 2 s. Of 24 sent at once,
+   1 to 5 got 503 after 12 to 18 s, in each of five tries. The log says that their transactions were idle
+   for too long. Another researcher's probe waited up to 14 s, and once got that 503 too. They also
+   waited 6 s for a route while a large study was deleted under 300 busy probes. In a study shaped like
+   the internet, 48 requests for the detours at once were all answered in 3 s. Is a retry enough?
+3. **Listing all of a study's detours takes minutes.** With 400 domestic networks among 60,000, there
+   were 159,570 detours, and a page of 100 took 0.34 s. I read 89 pages, and at that rate the rest would
+   take nine minutes. There's no filter by network. Should there be one, or larger pages?
+
+### What I tried
+All of it was through the built program, on Postgres 15. The rest held up.
+- Upgrades of large studies from the builds of 63fcc9b and 93e7f7b. I killed the new build 14 times amid
+  its migrations, and then started two copies at once. Answers, a page's `next`, an idempotency key and
+  the quotas' counts all survived.
+- 5,000 reports with keys, retried while the database's connections were cut. Each counted just once.
+  Keys that two callers share, and repeats after a new token or a delete.
+- 9,000 questions while batches switched a study between two states. Each answer was of one state.
+  Batches that cross the quota of networks, and 16 that raced for its last place.
+- Two large deletes at once, with 10,000 new probes and stale statistics, after nine histories. Each
+  took about 2 s. Fifty batches of 20,000 sent at once to one study take turns, and the last once got 503.
+- Every page of the networks and relationships, with millions of rows in other studies. README.md says
+  that a page can read its whole study. At worst, 400,000 relationships took 18 s in pages of 1,000.
+- Paths of 100,000 networks with ten-digit AS numbers, in pages of routes, detours, a preview and
+  observations. The detours of 54,000 domestic networks (27 s). A comparison of 100,000 reports of 64
+  networks among a million relationships (16 s), with those reports put in the table directly.
