@@ -1028,6 +1028,86 @@ test "verdicts agree with the model on made-up studies" {
   })
 }
 
+// ## Parameters
+
+// Three networks share a provider. Probe 1 has seen a predicted path, and probe 2 an unknown link.
+fn add_study_with_reports(researcher: TestClient) -> (Text, TestClient) {
+  study = add_study(researcher)
+  _ = put_networks(researcher, study, ["1 CL", "2 CL", "3 CL", "9 US"])
+  _ = put_relationships(researcher, study, [
+    "9 provider_of 1", "9 provider_of 2", "9 provider_of 3",
+  ])
+  probe = add_probe(researcher, study, 1)
+  _ = observe(probe, study, [1, 9, 2])
+  _ = observe(add_probe(researcher, study, 2, "other"), study, [2, 3])
+  (study, probe)
+}
+
+fn refuses(reply: Reply, name: Str) -> Bool {
+  reply.status() == 400 and reply.text_at("field") == name
+}
+
+test "a misspelled or empty filter is refused, and deletes nothing" {
+  with_server(() => {
+    ann = add_researcher("ann")
+    (study, _) = add_study_with_reports(ann)
+    for (asked, name) in [
+      ("comparison?probe_id=", "probe_id"),
+      ("comparison?probe_id", "probe_id"),
+      ("comparison?probe=7", "probe"),
+      ("comparison?probe_id=1&pro%62e=7", "probe"),
+      ("comparison?after=", "after"),
+      ("comparison?=7", ""),
+      ("observations?probe_id=", "probe_id"),
+      ("networks?country=", "country"),
+      ("relationships?asn=", "asn"),
+      ("peering-ranking?ans=3", "ans"),
+      ("peering-plan?amoung=2,3", "amoung"),
+      ("detours?asn=3", "asn"),
+      ("routes/1/2?limit=5", "limit"),
+    ] {
+      expect refuses(ann.get("{study}/{asked}"), name)
+    }
+
+    expect refuses(ann.delete("{study}?asn=3"), "asn")
+    for (list, size) in [
+      ("networks", 4),
+      ("relationships", 3),
+      ("probes", 2),
+      ("observations", 2),
+    ] {
+      expect ann.get("{study}/{list}").int_at("items.size") == size
+    }
+  })
+}
+
+test "a filter that's spelled rightly is used, and who may call is checked first" {
+  with_server(() => {
+    (ann, bo) = (add_researcher("ann"), add_researcher("bo"))
+    (study, probe) = add_study_with_reports(ann)
+    for query in ["probe_id=1", "probe%5Fid=1&"] {
+      expect ann.get("{study}/comparison?{query}").body
+        == `{"matches":1,"other_route":0,"breaks_rules":0,"unknown_link":0}`
+    }
+
+    for query in ["", "?"] {
+      expect ann.get("{study}/comparison{query}").body
+        == `{"matches":1,"other_route":0,"breaks_rules":0,"unknown_link":1}`
+    }
+
+    expect_plan(ann.get("{study}/peering-plan?among=2,3"), totals(0, 6, 0), [
+      (item(2, 3, 2), totals(2, 4, 0)),
+    ])
+    expect ann.get("{study}/networks?after=").int_at("items.size") == 4
+    expect ann.call("HEAD", "{study}/networks?limit=1", "").status() == 200
+    for (caller, status) in [(bo, 404), (admin(), 403), (probe, 403), (anonymous(), 401)] {
+      expect caller.get("{study}/comparison?probe=7").status() == status
+    }
+
+    expect anonymous().get("/healthz?x=1").status() == 200
+  })
+}
+
 // ## Quotas
 
 // Returns the counts that the quotas go by, if they aren't those of the rows.
