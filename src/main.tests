@@ -1108,6 +1108,60 @@ test "a filter that's spelled rightly is used, and who may call is checked first
   })
 }
 
+// Returns the caller that a route is for.
+fn caller_of(method: Str, pattern: Str, author: TestClient, probe: TestClient) -> TestClient {
+  if pattern.starts_with("/researchers") { return admin() }
+  if method == "POST" and pattern.ends_with("/observations") { probe } else { author }
+}
+
+fn all_rows() -> List<List<Text?>> {
+  test_db.rows("""
+    select researcher::text from researcher union all select study::text from study
+    union all select network::text from network union all select relationship::text from relationship
+    union all select probe::text from probe union all select observation::text from observation
+    order by 1
+    """)
+}
+
+// This finds each route by itself. No parameter can make use of "~", so a route that reads one has
+// to refuse that, just as a route that doesn't read it has to.
+test "no route ignores a parameter, or changes anything when it refuses one" {
+  set_time_limit(120s)
+  with_server(() => {
+    (ann, bo) = (add_researcher("ann"), add_researcher("bo"))
+    (_, probe) = add_study_with_reports(ann)
+    before = all_rows()
+    names = [
+      "after", "among", "asn", "country", "limit", "probe_id", "steps", "study", "Limit", "x",
+    ]
+    routes = scenarios.served_routes().filter(((_, pattern)) => pattern != "/healthz")
+    var ignoring = Set<Text>()
+    for (method, pattern) in routes {
+      caller = caller_of(method, pattern, ann, probe)
+      path = scenarios.fill_in_path(pattern.replace(":to", "2").replace(":b", "2"), ["1"])[0]
+      for name in names {
+        for value in ["~", ""] {
+          reply = caller.call(method, "{path}?{name}={value}", "")
+          is_first_page = name == "after" and value == "" and reply.contains(`"items"`)
+          is_refused = reply.status() == 400 and reply.text_at("error").contains(name)
+          if not is_first_page and not is_refused { ignoring.add("{method} {pattern}") }
+        }
+      }
+
+      // Whoever may not use the route learns nothing from a parameter.
+      for other in [bo, anonymous()] {
+        if pattern != "/studies" {
+          expect other.call(method, "{path}?x=1", "").status() is 401 | 403 | 404
+          expect other.call(method, "{path}?x=1", "").body == other.call(method, path, "").body
+        }
+      }
+    }
+
+    expect routes.size > 0 and ignoring.keys() == []
+    expect all_rows() == before
+  })
+}
+
 // ## Quotas
 
 // Returns the counts that the quotas go by, if they aren't those of the rows.
@@ -1251,7 +1305,7 @@ test "no route serves a request whose token was replaced while it waited" {
         expect admin().post("/researchers/1/token", "").status() == 201
       },
       () => tasks.map(routes, ((method, pattern)) => {
-        caller = if method == "POST" and pattern.ends_with("/observations") { probe } else { ann }
+        caller = caller_of(method, pattern, ann, probe)
         path = scenarios.fill_in_path(pattern, ["1"])[0]
         caller.with_slow_body(2s).call(method, path, `{      }`).status()
       }),
