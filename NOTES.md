@@ -1,11 +1,7 @@
 # Notes
 
 ## Open questions about the spec
-- Should a network's choices also show the paths that break rule 1? Their ticket asks for an item for
-  each neighbor that has a route. But a peer or a customer whose own route isn't through a customer
-  would carry the traffic for free, and a neighbor whose route goes through `from` would send it back.
-  Rule 1 outranks the ticket, so those neighbors are left out. None of the ticket's cases has one. To
-  show them, an item would need a field that says that it isn't a usable route.
+None.
 
 ## Rules that must always hold
 1. A predicted path climbs through providers, crosses at most one peer link and then only descends.
@@ -31,6 +27,7 @@
     one. Neither is ever an estimate, and asking for one changes nothing.
 14. When a pair has a predicted route, exactly one of its choices is `preferred`, and it's that route.
     Asking for them changes nothing.
+15. A parameter that I send is either used or refused, and never ignored.
 
 ## Other rules
 - A route through a peer beats one through a provider. Next the shorter route wins, and then the
@@ -52,7 +49,8 @@
 - Only two networks that have no relationship can be previewed. Either may be foreign.
 - A ranking's or a plan's parameters are checked first (400), then that the study has each network that
   a filter names (404), then that those are domestic (422 `not_domestic`), and last the study's size.
-- An empty `asn=` or `among=` gets 400 there, and isn't taken for no filter.
+- A parameter that's empty or isn't the route's is refused once the caller has been let in, and before
+  anything in the study is looked up. If there are several, `field` names the first.
 - In a reported path, a network that's listed several times in a row counts once. The path then has
   2 to 64 networks. It may loop, or name networks that the study doesn't have.
 - A verdict goes by the relationships as they are now. A path with an unknown link is

@@ -46,7 +46,8 @@ In a shell with the same ADMIN_TOKEN, enter two Chilean networks that share a pr
 
 ## The API
 Every call has a bearer token. A list returns `items`, and a `next` to pass as `?after=` if there are
-more. It also takes `?limit=`.
+more. It also takes `?limit=`. A parameter that a route doesn't take gets 400, with its name in `field`,
+and so does an empty one. Only `after` may be empty, for the first page, and `/healthz` takes anything.
 
 | Who | Route | What it does |
 |-|-|-|
@@ -170,6 +171,8 @@ unique key (10).
   including the admin and the admin's routes. Another expects outsiders, and the study's own probe, to
   get the same replies when its networks and relationships differ. Neither looks at timing, or at the
   gaps in ids, which may show.
+- That no parameter is ignored (15). A test finds each route by itself, and sends it each name that any
+  route takes and some that none does, both empty and with a value that none can use.
 - That a replaced token is refused by every route, even if its request had signed in and was waiting
   (src/main.tests, test/tokens.py).
 - That relationships can't tie in their pages' order (10). A test asks Postgres for a unique index on

@@ -11,6 +11,7 @@ import server/owned
 import server/row_ids
 import server/tables
 import server/verbs
+import ./parameters
 import ./terms { Asn }
 
 // ## Callers
@@ -62,16 +63,31 @@ fn check_researchers_token(by: SignedIn<Identity>, edit tx: Tx) {
   }
 }
 
+// Each `admit` ends by checking the parameters, so that no route can leave that out, and a caller
+// who may not use the route is told so first.
+pub data Called { request: http.Request }
+
+pub check Admin { staff: Staff<Identity> }
+
+pub Admin is verbs.Caller<Identity> {
+  checks = []
+  fn admit(take by: Staff<Identity>, given: Called, edit _none: verbs.NoDatabase) -> Admin {
+    parameters.check(given.request)
+    Admin { staff: by }
+  }
+}
+
 pub check Researcher { account: auth.Owner }
 
 pub Researcher is verbs.Caller<Identity> {
   checks = ["researcher"]
-  fn admit(take by: SignedIn<Identity>, _given: (), edit tx: Tx) -> Researcher {
+  fn admit(take by: SignedIn<Identity>, given: Called, edit tx: Tx) -> Researcher {
     if by.role != Int(Role.researcher) { fail error.forbidden() }
 
     // A write locks the researcher, so a count of their studies stays true until the commit.
     tx.lock(by.owner())
     check_researchers_token(by, edit tx)
+    parameters.check(given.request)
     Researcher { account: by.owner() }
   }
 }
@@ -79,7 +95,7 @@ pub Researcher is verbs.Caller<Identity> {
 // The researcher who made the study in the path. Any other gets 404, as if it didn't exist.
 pub check Author { tenant: owned.TenantOf<StudyTenant> }
 
-pub data InStudy { study: Int }
+pub data InStudy { study: Int, request: http.Request }
 
 pub Author is verbs.Caller<Identity> {
   checks = ["researcher", "author"]
@@ -87,6 +103,7 @@ pub Author is verbs.Caller<Identity> {
     if by.role != Int(Role.researcher) { fail error.forbidden() }
     (tenant, _) = Studies.admit_in(edit tx, by.owner(), "{given.study}")
     check_researchers_token(by, edit tx)
+    parameters.check(given.request)
     Author { tenant }
   }
 }
@@ -100,6 +117,7 @@ pub Probe is verbs.Caller<Identity> {
     if by.role != Int(Role.probe) { fail error.forbidden() }
     (tenant, place) = Probes.admit_in(edit tx, by.owner(), "{given.study}")
     if place.token_hash != by.id.token_hash { fail token_replaced() }
+    parameters.check(given.request)
     Probe { tenant, id: place.id, asn: place.asn }
   }
 }
@@ -113,8 +131,8 @@ Researchers is tables.OfMember {
   member_column = "id"
 }
 
-pub fn researchers(admin: Staff<Identity>) -> sql.Writable<Researchers, sql.Everyone> {
-  Researchers.whole().for_staff(admin)
+pub fn researchers(admin: Admin) -> sql.Writable<Researchers, sql.Everyone> {
+  Researchers.whole().for_staff(admin.staff)
 }
 
 // A study owns the rows of all the tables below.

@@ -1057,7 +1057,6 @@ test "a misspelled or empty filter is refused, and deletes nothing" {
       ("comparison?probe=7", "probe"),
       ("comparison?probe_id=1&pro%62e=7", "probe"),
       ("comparison?after=", "after"),
-      ("comparison?=7", ""),
       ("observations?probe_id=", "probe_id"),
       ("networks?country=", "country"),
       ("relationships?asn=", "asn"),
@@ -1069,6 +1068,7 @@ test "a misspelled or empty filter is refused, and deletes nothing" {
       expect refuses(ann.get("{study}/{asked}"), name)
     }
 
+    expect ann.get("{study}/comparison?=7").status() == 400
     expect refuses(ann.delete("{study}?asn=3"), "asn")
     for (list, size) in [
       ("networks", 4),

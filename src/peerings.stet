@@ -30,9 +30,7 @@ fn window_of(paging: Paging) -> Window {
   Window { after, limit: wanted.limit }
 }
 
-// An empty value is refused, since an answer for the whole study could pass for a filtered one.
-data FilterQuery { asn: Asn? = none, among: Text? = none }
-FilterQuery is http.Query { null_is_none = false }
+data FilterQuery is http.Query { asn: Asn? = none, among: Text? = none }
 
 fn filter_of(query: FilterQuery) -> Filter {
   text = query.among else return Filter { asn: query.asn }

@@ -2,10 +2,10 @@
 import json { Json }
 import server/auth
 import server/db { Tx }
-import server/http { Staff }
+import server/http
 import server/row
 import server/verbs { Verbs }
-import ./access { Identity }
+import ./access { Admin, Identity }
 import ./terms { Name }
 
 // A token is never stored, so a retry can't be sent the same one. It gets a new one.
@@ -16,7 +16,7 @@ pub fn add_routes(edit router: http.Router<Identity>) {
 
 data NewResearcher is Json { name: Name }
 
-fn add_researcher(admin: Staff<Identity>, edit tx: Tx, new: NewResearcher) -> http.Response {
+fn add_researcher(admin: Admin, edit tx: Tx, new: NewResearcher) -> http.Response {
   token = auth.new_token()
   id = row.required(tx.execute_one<Int>("""
     insert into {access.researchers(admin)} (name, token_hash) values ({new.name}, {token.hash})
@@ -26,7 +26,7 @@ fn add_researcher(admin: Staff<Identity>, edit tx: Tx, new: NewResearcher) -> ht
 }
 
 // The researcher's last token stops working.
-fn replace_token(admin: Staff<Identity>, edit tx: Tx, id: Int) -> http.Response {
+fn replace_token(admin: Admin, edit tx: Tx, id: Int) -> http.Response {
   token = auth.new_token()
   tx.must_change("update {access.researchers(admin)} set token_hash = {token.hash} where id = {id}")
   http.json_with_token(201, "token", token)
