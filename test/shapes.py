@@ -1,0 +1,25 @@
+"""The studies that several scripts use. Their rows are put there directly, which is quicker."""
+from service import add_study, sql
+
+
+def add(token, networks, sales):
+    """`networks` selects each AS number and country, and `sales` each provider and customer."""
+    study = add_study(token)
+    key = study.split("/")[-1]
+    sql(f"insert into network select {key}, asn, 'AS', country from ({networks}) n (asn, country)")
+    sql(f"insert into relationship select {key}, a, 'provider_of', b from ({sales}) s (a, b)")
+    return study
+
+
+def two_at_home(size):
+    return f"select n, case when n <= 2 then 'CL' else 'US' end from generate_series(1, {size}) n"
+
+
+def add_small(token):
+    return add(token, "values (1, 'CL'), (2, 'CL'), (9, 'US')", "values (9, 1), (9, 2)")
+
+
+def add_ladder(token):
+    """Each of 80,000 networks buys transit from the six below it."""
+    return add(token, two_at_home(80_000), """
+        select b - n, b from generate_series(1, 80000) b, generate_series(1, 6) n where n < b""")
