@@ -1,5 +1,5 @@
 """The studies that several scripts use. Their rows are put there directly, which is quicker."""
-from service import add_study, sql
+from service import add_study, call, sql
 
 
 def add(token, networks, sales):
@@ -23,3 +23,12 @@ def add_ladder(token):
     """Each of 80,000 networks buys transit from the six below it."""
     return add(token, two_at_home(80_000), """
         select b - n, b from generate_series(1, 80000) b, generate_series(1, 6) n where n < b""")
+
+
+def add_reports(token, study, paths):
+    """Adds a probe in AS1, and a report of each path that `paths` selects. Returns its token."""
+    probe = call(token, f"{study}/probes", {"name": "probe", "asn": 1}, 201)
+    sql(f"""
+        insert into observation (study_id, probe_id, path)
+        select {study.split("/")[-1]}, {probe["id"]}, path from ({paths}) p (path)""")
+    return probe["token"]
