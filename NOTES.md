@@ -28,6 +28,7 @@ None.
 14. When a pair has a predicted route, exactly one of its choices is `preferred`, and it's that route.
     Asking for them changes nothing.
 15. A parameter that I send is either used or refused, and never ignored.
+16. My small study stays quick, whatever another researcher stores or deletes.
 
 ## Other rules
 - A route through a peer beats one through a provider. Next the shorter route wins, and then the

@@ -192,6 +192,8 @@ unique key (10).
 - That a small write or a prediction reads few rows of a large study (11, 12), and only on Postgres 15.
   test/reads.py counts them for four shapes of study, with no statistics, true ones and wrong ones.
   A page of relationships can still read its whole study once.
+- That a small study stays quick beside a large one, and after that's deleted (16), and only on Postgres
+  15. test/leftovers.py times each kind of request against a service that has nothing else.
 - That a study is deleted promptly, whole and alone (8, 9), and only on Postgres 15. test/ladders.py and
   test/histories.py enter large studies that Postgres has no statistics of yet, after given and drawn
   histories, and expect their detours and their deletion within 10 s. test/plans.py counts a delete's

@@ -11,6 +11,7 @@ import server/owned
 import server/row_ids
 import server/tables
 import server/verbs
+import ./database
 import ./parameters
 import ./terms { Asn }
 
@@ -101,6 +102,7 @@ pub Author is verbs.Caller<Identity> {
   checks = ["researcher", "author"]
   fn admit(take by: SignedIn<Identity>, given: InStudy, edit tx: Tx) -> Author {
     if by.role != Int(Role.researcher) { fail error.forbidden() }
+    database.look_up_by_index(edit tx)
     (tenant, _) = Studies.admit_in(edit tx, by.owner(), "{given.study}")
     check_researchers_token(by, edit tx)
     parameters.check(given.request)
@@ -115,6 +117,7 @@ pub Probe is verbs.Caller<Identity> {
   checks = ["probe"]
   fn admit(take by: SignedIn<Identity>, given: InStudy, edit tx: Tx) -> Probe {
     if by.role != Int(Role.probe) { fail error.forbidden() }
+    database.look_up_by_index(edit tx)
     (tenant, place) = Probes.admit_in(edit tx, by.owner(), "{given.study}")
     if place.token_hash != by.id.token_hash { fail token_replaced() }
     parameters.check(given.request)

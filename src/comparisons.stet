@@ -7,6 +7,7 @@ import server/http
 import server/owned
 import server/verbs { Verbs }
 import ./access { Author, Identity, Observations }
+import ./database
 import ./loading
 import ./observations { Observation }
 import ./terms
@@ -36,7 +37,7 @@ fn list_observations(
   filter: Filter,
   paging: owned.Wanted<100>,
 ) -> Page<Compared> {
-  (page, study) = db.snapshot(tx => {
+  (page, study) = database.snapshot(tx => {
     found = tx.page<Observation>(chosen(author, edit tx, filter), "id", paging.page())
     (
       found,
@@ -52,7 +53,7 @@ fn list_observations(
 }
 
 fn show_comparison(author: Author, request: http.Request, filter: Filter) -> Tally {
-  (all, study) = db.snapshot(tx => {
+  (all, study) = database.snapshot(tx => {
     rows = chosen(author, edit tx, filter)
     visited =
       tx.all<Int>("select unnest(path) from {rows} intersect select asn from {author.networks()}")

@@ -1,12 +1,24 @@
 // The tables. Every statement in the program is checked against them.
+import error
 import server/db
 import server/idempotency_sql
 
-// Call this before a statement that makes a lookup for each of many networks. Postgres would scan
-// the table for each if it took that for tiny, or took all of its rows to have the same value. It
-// lasts until the transaction ends.
+// Each transaction on a study begins with this, which lasts until it ends. Postgres prices a lookup
+// by what all the studies have stored or left behind. It would scan a table that it took for tiny,
+// or for all alike. And a large delete leaves indexes so empty that a lookup seems costly enough to
+// scan the table instead, or to compile the statement, which takes 100 ms each time.
 pub fn look_up_by_index(edit tx: db.Tx) {
-  _ = tx.one<Text>("select set_config('enable_seqscan', 'off', true)")
+  _ = tx.one<Text>(
+    "select set_config('enable_seqscan', 'off', true) || set_config('jit', 'off', true)"
+  )
+}
+
+// A `read` route's caller is admitted in another transaction, so it reads its study through this.
+pub fn snapshot<R>(read: fn(edit db.Tx) -> R fails error.Error) -> R {
+  db.snapshot(tx => {
+    look_up_by_index(edit tx)
+    read(edit tx)
+  })
 }
 
 pub type Migrations {}

@@ -1,10 +1,10 @@
 // The routes that ask about all of a study's domestic pairs.
 import error
-import server/db
 import server/http
 import server/owned
 import server/verbs { Verbs }
 import ./access { Author, Identity }
+import ./database
 import ./loading
 import ./pairs { Window }
 import ./surveys { Detours, Preview }
@@ -28,7 +28,8 @@ fn window_of(paging: Paging) -> Window {
 
 fn list_detours(author: Author, request: http.Request, paging: Paging) -> Detours {
   window = window_of(paging)
-  study = db.snapshot(tx => loading.load_above(author, edit tx, loading.domestic(author, edit tx)))
+  study =
+    database.snapshot(tx => loading.load_above(author, edit tx, loading.domestic(author, edit tx)))
   request.compute(() => surveys.detours(study, window))
 }
 
@@ -42,7 +43,7 @@ fn preview_peering(
   window = window_of(paging)
   if a == b { fail error.bad_request("AS{a} can't peer with itself") }
 
-  study = db.snapshot(tx => {
+  study = database.snapshot(tx => {
     loading.load_above(author, edit tx, loading.domestic(author, edit tx) + [a, b])
   })
 

@@ -2,7 +2,6 @@
 import server/db { Tx }
 import server/row
 import ./access { Author }
-import ./database
 import ./relationships { Relationship }
 import ./terms { Country }
 import ./topology { Network, Topology }
@@ -14,7 +13,6 @@ import ./topology { Network, Topology }
 // Each `offset 0` keeps its subquery as a lookup in an index. Postgres would otherwise take a study
 // that was just entered for a tiny one, and scan all of it for each network.
 pub fn load_above(author: Author, edit tx: Tx, asns: [Int]) -> Topology {
-  database.look_up_by_index(edit tx)
   networks = tx.all<Network>("""
     with recursive above (asn) as (
       select unnest({asns}::bigint[])

@@ -7,7 +7,6 @@ import server/http
 import server/owned
 import server/verbs { Verbs }
 import ./access { Author, Identity }
-import ./database
 import ./terms { Asn, Country, Name }
 
 const max_networks = 100_000  // in each study. The whole internet has about 80,000.
@@ -67,7 +66,6 @@ fn delete_network(author: Author, edit tx: Tx, asn: Asn) {
 // Refuses a request that names a network which the study doesn't have. Each is looked up by
 // itself, as in loading.stet, since for `= any` Postgres may compare every network with them all.
 pub fn check_entered(author: Author, edit tx: Tx, asns: [Int]) {
-  database.look_up_by_index(edit tx)
   entered = Set.of(tx.all<Int>("""
     select found.asn from unnest({asns}::bigint[]) wanted (asn), lateral (
       select network.asn from {author.networks()} where network.asn = wanted.asn offset 0

@@ -1,10 +1,10 @@
 // The routes that say which peerings to push for.
 import error
-import server/db
 import server/http
 import server/owned
 import server/verbs { Verbs }
 import ./access { Author, Identity }
+import ./database
 import ./loading
 import ./plans { Plan }
 import ./rankings { Filter, Ranking, Window }
@@ -56,7 +56,7 @@ fn load(author: Author, filter: Filter) -> Topology {
     for asn in among { named.push(asn) }
   }
 
-  study = db.snapshot(tx => {
+  study = database.snapshot(tx => {
     loading.load_above(author, edit tx, loading.domestic(author, edit tx) + named)
   })
 

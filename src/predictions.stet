@@ -6,6 +6,7 @@ import server/owned
 import server/verbs { Verbs }
 import ./access { Author, Identity }
 import ./choices { Choice, Window }
+import ./database
 import ./loading
 import ./terms { Asn, parse_asn }
 import ./topology { Network, Prediction }
@@ -19,7 +20,7 @@ pub fn add_routes(edit router: http.Router<Identity>) {
 }
 
 fn show_route(author: Author, request: http.Request, from: Asn, to: Asn) -> Prediction {
-  loaded = db.snapshot(tx => loading.load_above(author, edit tx, [from, to]))
+  loaded = database.snapshot(tx => loading.load_above(author, edit tx, [from, to]))
   (source, destination) = (error.found(loaded.number_of(from)), error.found(loaded.number_of(to)))
   request.compute(() => loaded.predict(source, destination))
 }
@@ -31,7 +32,7 @@ fn list_routes(
   from: Asn,
   paging: owned.Wanted<100>,
 ) -> Page<Prediction> {
-  (others, loaded) = db.snapshot(tx => {
+  (others, loaded) = database.snapshot(tx => {
     page = tx.page<Network>(author.networks().where("asn <> {from}"), "asn", paging.page())
     ends = page.items.map(network => Int(network.asn)) + [from]
     (page, loading.load_above(author, edit tx, ends))
@@ -69,7 +70,7 @@ fn list_choices(
   (first, last, window) = (end_of(from), end_of(to), window_of(paging))
   if first == last { fail error.bad_request("AS{first} can't be at both ends") }
 
-  loaded = db.snapshot(tx => loading.load_above(author, edit tx, [first, last]))
+  loaded = database.snapshot(tx => loading.load_above(author, edit tx, [first, last]))
   source = error.found(loaded.number_of(first))
   destination = error.found(loaded.number_of(last))
   request.compute(() => choices.list(loaded, source, destination, window))
