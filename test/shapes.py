@@ -32,3 +32,15 @@ def add_reports(token, study, paths):
         insert into observation (study_id, probe_id, path)
         select {study.split("/")[-1]}, {probe["id"]}, path from ({paths}) p (path)""")
     return probe["token"]
+
+
+def add_tower(token):
+    """500 domestic networks are below 99,000 foreign ones, which each buy transit from the one just
+    below them and from up to nine more, drawn at random."""
+    return add(token, """
+        select generate_series(1, 99000), 'US' union all select generate_series(200001, 200500), 'CL'
+        """, """
+        select b - 1, b from generate_series(2, 99000) b
+        union select 1 + abs(hashint4(10 * b + n)::bigint) % (b - 1), b
+          from generate_series(2, 99000) b, generate_series(1, 9) n
+        union select 99000, generate_series(200001, 200500) order by 2""")

@@ -1,0 +1,37 @@
+#!/usr/bin/env python3
+"""Sends many large questions at once. Each is answered, and another researcher is served all the
+while."""
+import concurrent.futures
+import contextlib
+import io
+import pathlib
+import sys
+import time
+
+sys.path.append(str(pathlib.Path(__file__).parent.parent / "test"))
+from service import add_researcher, call, new_service
+from shapes import add_reports, add_small, add_tower
+
+
+def burst(name, requests):
+    """Sends each (token, path) at once, and returns the answers."""
+    started, longest = time.time(), 0
+    with contextlib.redirect_stdout(io.StringIO()), concurrent.futures.ThreadPoolExecutor(len(requests)) as pool:
+        answers = [pool.submit(call, token, path) for token, path in requests]
+        while not all(answer.done() for answer in answers):
+            sent = time.time()
+            call(probe, f"{small}/observations", {"path": [1, 9, 2]}, 201, within=5)
+            assert call(bo, f"{small}/peering-preview/1/2", within=5)["brought_home"] == 2
+            longest = max(longest, time.time() - sent)
+            time.sleep(0.02)  # or the reports could fill their quota
+    print(f"{time.time() - started:6.2f} s  {name}, while the other waited up to {longest:.2f} s", flush=True)
+    return [answer.result() for answer in answers]
+
+
+with new_service() as ann:
+    bo = add_researcher("bo")
+    small, tower = add_small(bo), add_tower(ann)
+    probe = add_reports(bo, small, "select array[1, 9, 2]")
+
+    routes = burst("24 routes", [(ann, f"{tower}/routes/200001/200002")] * 24)
+    assert all(route["path"] == [200_001, 99_000, 200_002] for route in routes)
