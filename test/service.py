@@ -51,6 +51,24 @@ def idle():
     sql(f"vacuum analyze {', '.join(TABLES)}")
 
 
+@contextlib.contextmanager
+def holding(locks):
+    """Keeps the requests that need what this statement locks waiting, as slow work would."""
+    command = ["psql", "-qAt", os.environ["DATABASE_URL"]]
+    with subprocess.Popen(command, stdin=subprocess.PIPE, stdout=subprocess.PIPE, text=True) as psql:
+        print(f"begin; {locks}; select 1;", file=psql.stdin, flush=True)
+        assert psql.stdout.readline()
+        yield
+
+
+def wait_for_a_queue():
+    deadline = time.time() + PROMPTLY
+    while sql("""
+        select count(*) from pg_stat_activity
+        where datname = current_database() and wait_event_type = 'Lock'""") == "0":
+        assert time.time() < deadline, "no request waited for a lock"
+
+
 def call(token, path, body=None, status=200, method=None, within=None):
     data = None if body is None else json.dumps(body, separators=(",", ":")).encode()
     headers = {"authorization": f"Bearer {token}", "content-type": "application/json"}
