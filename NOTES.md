@@ -28,7 +28,8 @@ None.
 14. When a pair has a predicted route, exactly one of its choices is `preferred`, and it's that route.
     Asking for them changes nothing.
 15. A parameter that I send is either used or refused, and never ignored.
-16. My small study stays quick, whatever another researcher stores or deletes.
+16. My small study stays quick, whatever another researcher stores or deletes, and my requests don't
+    fail because of theirs.
 
 ## Other rules
 - A route through a peer beats one through a provider. Next the shorter route wins, and then the
@@ -63,7 +64,11 @@ None.
 - A question gets 422 if its destinations, times the networks and links that they depend on, are over
   3 billion. A preview counts double. A comparison counts each destination once, however many
   observations repeat it. Rankings and plans have a limit of their own, in README.md.
-- A question that takes over a minute gets 504.
+- A researcher's requests take turns, in each copy of the server. At once, they can have two questions
+  at work in studies of over 10,000 rows, and four in smaller ones. They can have four writes, and two
+  to any one study. A study's probes can have two more between them.
+- A question has no time limit, and is dropped if its client leaves. A write gets 503 if it's not done
+  in 30 s, counting its wait.
 - The ids of studies, probes and observations come from counters that everyone shares. The gaps in my
   own may show how many others have added, though not who or what.
 - A token is shown once. Replacing it ends the old one, even for a request that's waiting its turn,

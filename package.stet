@@ -8,3 +8,6 @@ limits src/main.stet
   // One file says which rows a statement can reach. Plain SQL can reach any.
   only src/access may use server/tables
   nobody may use db.unchecked
+
+  // Each question waits its turn.
+  only src/turns may use http.Request.compute

@@ -10,7 +10,7 @@ import time
 
 sys.path.append(str(pathlib.Path(__file__).parent.parent / "test"))
 from service import add_researcher, call, new_service
-from shapes import add_reports, add_small, add_tower
+from shapes import add, add_ladder, add_reports, add_small, add_tower
 
 
 def burst(name, requests):
@@ -35,3 +35,14 @@ with new_service() as ann:
 
     routes = burst("24 routes", [(ann, f"{tower}/routes/200001/200002")] * 24)
     assert all(route["path"] == [200_001, 99_000, 200_002] for route in routes)
+
+    # Between them, these four have more long questions at work than there are cores.
+    others = [add_researcher(name) for name in ["cy", "di", "ed"]]
+    ladders = [(token, add_ladder(token)) for token in others]
+    requests = [(token, f"{study}/routes/80000") for token, study in ladders] + [(ann, f"{tower}/routes/200001")]
+    assert all(len(page["items"]) == 100 for page in burst("16 pages of routes", requests * 4))
+
+    # A study with few rows can take long too.
+    flat = [(token, add(token, "select generate_series(1, 10000), 'CL'", "values (1, 2)")) for token in others]
+    requests = [(token, f"{study}/peering-preview/3/4") for token, study in flat]
+    assert all(preview["newly_connected"] == 2 for preview in burst("24 previews", requests * 8))

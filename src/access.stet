@@ -22,9 +22,11 @@ pub type Role = probe | researcher | admin
 
 // Who signed in, and by which stored token. A request may then wait, as for its turn at a study, so
 // each `admit` below looks for that token again once it has its locks.
-pub type Identity { account: Text, token_hash: List<u8> = [] }
+// Those with the same `share` take turns as one, so that many probes can't crowd anyone out.
+pub type Identity { account: Text, share: Text, token_hash: List<u8> = [] }
 
 data TokenOwner is Row { id: Int }
+data ProbeOwner is Row { id: Int, study_id: Int }
 
 // The admin's token is a setting. Every other is stored, as its hash.
 pub fn sign_in(request: http.SignInRequest, admin_token: keys.Key) -> auth.SignIn<Identity> {
@@ -33,11 +35,13 @@ pub fn sign_in(request: http.SignInRequest, admin_token: keys.Key) -> auth.SignI
   }
 
   if proof is not none {
-    admin = Identity { account: "admin" }
+    admin = Identity { account: "admin", share: "admin" }
     return auth.by_proof_lookup_with_id(proof, _ => :found(admin, Int(Role.admin)), account_of)
   }
 
-  auth.by_hash_with_id(request.bearer(), hash => find_token(hash), account_of)
+  auth
+    .by_hash_with_id(request.bearer(), hash => find_token(hash), account_of)
+    .limit_by_tenant(identity => identity.share)
 }
 
 fn account_of(identity: Identity) -> Text { identity.account }
@@ -45,21 +49,31 @@ fn account_of(identity: Identity) -> Text { identity.account }
 fn find_token(hash: [u8; 32]) -> auth.LookupResult<Identity> {
   token_hash = copy hash[..]
   if Researchers.whole().find_by_token<TokenOwner>("token_hash", hash) is some(researcher) {
-    return :found(Identity { account: "{researcher.id}", token_hash }, Int(Role.researcher))
+    account = "{researcher.id}"
+    return :found(Identity { account, share: account, token_hash }, Int(Role.researcher))
   }
 
-  probe = Probes.whole().find_by_token<TokenOwner>("token_hash", hash) else return :unknown
-  :found(Identity { account: "probe/{probe.id}", token_hash }, Int(Role.probe))
+  probe = Probes.whole().find_by_token<ProbeOwner>("token_hash", hash) else return :unknown
+  :found(
+    Identity { account: "probe/{probe.id}", share: "probes/{probe.study_id}", token_hash },
+    Int(Role.probe),
+  )
 }
 
 fn token_replaced() -> error.Error {
   error.new(401, "this token has been replaced", code: "token_replaced")
 }
 
+type ResearchersToken { account: auth.Owner, hash: List<u8> }
+
+fn token_of(by: SignedIn<Identity>) -> ResearchersToken {
+  ResearchersToken { account: by.owner(), hash: by.id.token_hash }
+}
+
 // This takes no lock, or a thief's requests could keep the admin from replacing the token.
-fn check_researchers_token(by: SignedIn<Identity>, edit tx: Tx) {
-  own = Researchers.readable(by.owner())
-  if tx.one<Int>("select id from {own} where token_hash = {by.id.token_hash}") is none {
+fn ResearchersToken.check(self, edit tx: Tx) {
+  own = Researchers.readable(@account)
+  if tx.one<Int>("select id from {own} where token_hash = {@hash}") is none {
     fail token_replaced()
   }
 }
@@ -78,7 +92,7 @@ pub Admin is verbs.Caller<Identity> {
   }
 }
 
-pub check Researcher { account: auth.Owner }
+pub check Researcher { token: ResearchersToken }
 
 pub Researcher is verbs.Caller<Identity> {
   checks = ["researcher"]
@@ -87,14 +101,15 @@ pub Researcher is verbs.Caller<Identity> {
 
     // A write locks the researcher, so a count of their studies stays true until the commit.
     tx.lock(by.owner())
-    check_researchers_token(by, edit tx)
+    token = token_of(by)
+    token.check(edit tx)
     parameters.check(given.request)
-    Researcher { account: by.owner() }
+    Researcher { token }
   }
 }
 
 // The researcher who made the study in the path. Any other gets 404, as if it didn't exist.
-pub check Author { tenant: owned.TenantOf<StudyTenant> }
+pub check Author { tenant: owned.TenantOf<StudyTenant>, token: ResearchersToken }
 
 pub data InStudy { study: Int, request: http.Request }
 
@@ -104,11 +119,15 @@ pub Author is verbs.Caller<Identity> {
     if by.role != Int(Role.researcher) { fail error.forbidden() }
     database.look_up_by_index(edit tx)
     (tenant, _) = Studies.admit_in(edit tx, by.owner(), "{given.study}")
-    check_researchers_token(by, edit tx)
+    token = token_of(by)
+    token.check(edit tx)
     parameters.check(given.request)
-    Author { tenant }
+    Author { tenant, token }
   }
 }
+
+// A question waits its turn after it's admitted, so it has to look again.
+pub fn Author.check_token(self, edit tx: Tx) { @token.check(edit tx) }
 
 // A probe of the study in the path.
 pub check Probe { tenant: owned.TenantOf<StudyTenant>, id: Int, pub readonly asn: Asn }
@@ -158,13 +177,14 @@ pub Studies is row_ids.Table {
 }
 
 pub fn studies(researcher: Researcher) -> sql.Rows<Studies> {
-  Studies.readable_in(Studies.tenants_of(researcher.account))
+  Studies.readable_in(Studies.tenants_of(researcher.token.account))
 }
 
 pub fn add_study(edit tx: Tx, researcher: Researcher, name: Str, country: Str) -> Author {
-  id = researcher.account.id.to_int() else panic("a researcher's id is their row's")
+  id = researcher.token.account.id.to_int() else panic("a researcher's id is their row's")
   Author {
     tenant: Studies.add_tenant(edit tx, "researcher_id = {id}, name = {name}, country = {country}"),
+    token: researcher.token,
   }
 }
 
@@ -238,6 +258,10 @@ fn count_in(study: owned.TenantOf<StudyTenant>, edit tx: Tx, counted: Counted) -
 
 pub fn Author.count(self, edit tx: Tx, counted: Counted) -> Int {
   count_in(@tenant, edit tx, counted)
+}
+
+pub fn Author.count_all_rows(self) -> Int {
+  db.all<Int>("select total from {RowCounts.readable(@tenant)}").sum()
 }
 
 // A probe gets no rows, so that these two are all that it can do.

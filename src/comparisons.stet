@@ -7,14 +7,13 @@ import server/http
 import server/owned
 import server/verbs { Verbs }
 import ./access { Author, Identity, Observations }
-import ./database
 import ./loading
 import ./observations { Observation }
-import ./terms
+import ./turns
 import ./verdicts { Compared, Tally }
 
 pub fn add_routes(edit router: http.Router<Identity>) {
-  router.with(terms.analysis_limits, group => {
+  router.with(turns.question_limits, group => {
     group.read("GET /studies/:study/observations", list_observations)
     group.read("GET /studies/:study/comparison", show_comparison)
   })
@@ -37,28 +36,31 @@ fn list_observations(
   filter: Filter,
   paging: owned.Wanted<100>,
 ) -> Page<Compared> {
-  (page, study) = database.snapshot(tx => {
-    found = tx.page<Observation>(chosen(author, edit tx, filter), "id", paging.page())
-    (
-      found,
-      loading.load_above(
-        author,
-        edit tx,
-        found.items.flat_map(seen => seen.path.map(asn => Int(asn))),
-      ),
-    )
-  })
-
-  Page { items: request.compute(() => verdicts.compare(study, page.items)), next: page.next }
+  turns.answer(
+    author,
+    request,
+    tx => {
+      page = tx.page<Observation>(chosen(author, edit tx, filter), "id", paging.page())
+      visited = page.items.flat_map(seen => seen.path.map(asn => Int(asn)))
+      (page, loading.load_above(author, edit tx, visited))
+    },
+    ((page, part)) => Page {
+      items: verdicts.compare(part.topology(), page.items),
+      next: page.next,
+    },
+  )
 }
 
 fn show_comparison(author: Author, request: http.Request, filter: Filter) -> Tally {
-  (all, study) = database.snapshot(tx => {
-    rows = chosen(author, edit tx, filter)
-    visited =
-      tx.all<Int>("select unnest(path) from {rows} intersect select asn from {author.networks()}")
-    (tx.all<Observation>("select * from {rows}"), loading.load_above(author, edit tx, visited))
-  })
-
-  request.compute(() => verdicts.tally(study, all))
+  turns.answer(
+    author,
+    request,
+    tx => {
+      rows = chosen(author, edit tx, filter)
+      visited =
+        tx.all<Int>("select unnest(path) from {rows} intersect select asn from {author.networks()}")
+      (tx.all<Observation>("select * from {rows}"), loading.load_above(author, edit tx, visited))
+    },
+    ((all, part)) => verdicts.tally(part.topology(), all),
+  )
 }

@@ -1,5 +1,4 @@
 // The tables. Every statement in the program is checked against them.
-import error
 import server/db
 import server/idempotency_sql
 
@@ -11,14 +10,6 @@ pub fn look_up_by_index(edit tx: db.Tx) {
   _ = tx.one<Text>(
     "select set_config('enable_seqscan', 'off', true) || set_config('jit', 'off', true)"
   )
-}
-
-// A `read` route's caller is admitted in another transaction, so it reads its study through this.
-pub fn snapshot<R>(read: fn(edit db.Tx) -> R fails error.Error) -> R {
-  db.snapshot(tx => {
-    look_up_by_index(edit tx)
-    read(edit tx)
-  })
 }
 
 pub type Migrations {}

@@ -4,14 +4,14 @@ import server/http
 import server/owned
 import server/verbs { Verbs }
 import ./access { Author, Identity }
-import ./database
 import ./loading
 import ./pairs { Window }
 import ./surveys { Detours, Preview }
 import ./terms { Asn }
+import ./turns
 
 pub fn add_routes(edit router: http.Router<Identity>) {
-  router.with(terms.analysis_limits, group => {
+  router.with(turns.question_limits, group => {
     group.read("GET /studies/:study/detours", list_detours)
     group.read("GET /studies/:study/peering-preview/:a/:b", preview_peering)
   })
@@ -28,9 +28,12 @@ fn window_of(paging: Paging) -> Window {
 
 fn list_detours(author: Author, request: http.Request, paging: Paging) -> Detours {
   window = window_of(paging)
-  study =
-    database.snapshot(tx => loading.load_above(author, edit tx, loading.domestic(author, edit tx)))
-  request.compute(() => surveys.detours(study, window))
+  turns.answer(
+    author,
+    request,
+    tx => loading.load_above(author, edit tx, loading.domestic(author, edit tx)),
+    part => surveys.detours(part.topology(), window),
+  )
 }
 
 fn preview_peering(
@@ -43,14 +46,18 @@ fn preview_peering(
   window = window_of(paging)
   if a == b { fail error.bad_request("AS{a} can't peer with itself") }
 
-  study = database.snapshot(tx => {
-    loading.load_above(author, edit tx, loading.domestic(author, edit tx) + [a, b])
-  })
+  turns.answer(
+    author,
+    request,
+    tx => loading.load_above(author, edit tx, loading.domestic(author, edit tx) + [a, b]),
+    part => {
+      study = part.topology()
+      (first, second) = (error.found(study.number_of(a)), error.found(study.number_of(b)))
+      if study.graph.step(first, second) is not none {
+        fail error.conflict("AS{a} and AS{b} already have a relationship", code: "already_related")
+      }
 
-  (first, second) = (error.found(study.number_of(a)), error.found(study.number_of(b)))
-  if study.graph.step(first, second) is not none {
-    fail error.conflict("AS{a} and AS{b} already have a relationship", code: "already_related")
-  }
-
-  request.compute(() => surveys.preview(study, first, second, window))
+      surveys.preview(study, first, second, window)
+    },
+  )
 }

@@ -6,13 +6,18 @@ import ./relationships { Relationship }
 import ./terms { Country }
 import ./topology { Network, Topology }
 
+// The rows as they were read. A graph of them takes long to build, so that's left for later.
+pub type Part { home: Country, networks: List<Network>, relationships: List<Relationship> }
+
+pub fn Part.topology(self) -> Topology { Topology(@home, @networks, @relationships) }
+
 // Loads these networks and all that are above them: their providers, those providers' providers and
 // so on. A path climbs from one end and descends to the other, so it never leaves that part, and
 // nor does any route that it competes with. For one country, that's a small part of the internet.
 //
 // Each `offset 0` keeps its subquery as a lookup in an index. Postgres would otherwise take a study
 // that was just entered for a tiny one, and scan all of it for each network.
-pub fn load_above(author: Author, edit tx: Tx, asns: [Int]) -> Topology {
+pub fn load_above(author: Author, edit tx: Tx, asns: [Int]) -> Part {
   networks = tx.all<Network>("""
     with recursive above (asn) as (
       select unnest({asns}::bigint[])
@@ -34,7 +39,7 @@ pub fn load_above(author: Author, edit tx: Tx, asns: [Int]) -> Topology {
     ) found
     """)
   home = row.required(tx.one<Country>("select country from {author.study()}"))
-  Topology(home, networks, relationships)
+  Part { home, networks, relationships }
 }
 
 // Returns the networks that are in the study's own country.

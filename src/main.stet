@@ -20,18 +20,24 @@ import ./probes
 import ./relationships
 import ./researchers
 import ./studies
+import ./terms
+import ./turns
 
 fn add_routes(edit router: http.Router<Identity>) {
-  researchers.add_routes(edit router)
-  studies.add_routes(edit router)
-  networks.add_routes(edit router)
-  relationships.add_routes(edit router)
-  predictions.add_routes(edit router)
-  detours.add_routes(edit router)
-  peerings.add_routes(edit router)
-  probes.add_routes(edit router)
-  observations.add_routes(edit router)
-  comparisons.add_routes(edit router)
+  // The server's own limit is a batch's, or it wouldn't read one before its turn.
+  router.with(http.Options { max_body: terms.max_body }, group => {
+    researchers.add_routes(edit group)
+    studies.add_routes(edit group)
+    networks.add_routes(edit group)
+    relationships.add_routes(edit group)
+    predictions.add_routes(edit group)
+    detours.add_routes(edit group)
+    peerings.add_routes(edit group)
+    probes.add_routes(edit group)
+    observations.add_routes(edit group)
+    comparisons.add_routes(edit group)
+  })
+
   router.health("/healthz", () => true)
 }
 
@@ -45,7 +51,12 @@ fn main() {
     fail config.invalid("ADMIN_TOKEN", "it's under 16 bytes, so it could be guessed")
   }
 
-  http_config = http.Config { max_body: 65_536, staff_role: Int(Role.admin) }
+  // A write that's waiting its turn counts as running, and a study may have thousands of probes.
+  http_config = http.Config {
+    max_body: terms.max_batch,
+    max_running: 8_192,
+    staff_role: Int(Role.admin),
+  }
 
   // Check the settings first, since a migration can't be undone.
   http_config.validate(host)
@@ -66,6 +77,7 @@ fn main() {
         request => access.sign_in(request, admin_token),
         http.json_errors,
         add_routes,
+        order: turns.WritesInTurn {},
       )
     }
   })

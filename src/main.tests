@@ -932,6 +932,40 @@ test "probes that report at once are all heard" {
   })
 }
 
+test "probes that send their reports slowly don't hold up another" {
+  with_server(() => {
+    ann = add_researcher("ann")
+    study = add_chile(ann)
+    hosts = List.filled_by(5, i => add_probe(ann, study, 3, "probe {i}"))
+    ids = tasks.map_index(5, i => {
+      if i == 0 { scenarios.wait(1s) }
+      host = if i == 0 { hosts[i] } else { hosts[i].with_slow_body(10s) }
+      observe(host, study, [3, 1]).int_at("id")
+    })
+
+    expect ids[0] == 1
+  })
+}
+
+test "batches that are sent slowly don't hold up another write" {
+  with_server(() => {
+    ann = add_researcher("ann")
+    study = add_chile(ann)
+    large = `{"networks":[{"asn":99,"name":"slow","country":"CL"}]}` + " ".repeat(100_000)
+    tasks.each_index(5, i => {
+      if i > 0 {
+        expect ann.with_slow_body(10s).post("{study}/networks", large).status() == 204
+      } else {
+        scenarios.wait(1s)
+        expect put_networks(ann, study, ["98 CL"]).status() == 204
+        expect ann.get("{study}/routes/99/1").status() == 404
+      }
+    })
+
+    expect ann.post("{study}/probes", large).status() == 413
+  })
+}
+
 test "a report that races its probe's deletion leaves nothing behind" {
   with_server(() => {
     ann = add_researcher("ann")

@@ -4,18 +4,18 @@ import server/http
 import server/owned
 import server/verbs { Verbs }
 import ./access { Author, Identity }
-import ./database
 import ./loading
 import ./plans { Plan }
 import ./rankings { Filter, Ranking, Window }
 import ./regions { Region }
 import ./terms { Asn, parse_asn }
 import ./topology { Topology }
+import ./turns
 
 const max_among = 500
 
 pub fn add_routes(edit router: http.Router<Identity>) {
-  router.with(terms.analysis_limits, group => {
+  router.with(turns.question_limits, group => {
     group.read("GET /studies/:study/peering-ranking", list_ranking)
     group.read("GET /studies/:study/peering-plan", show_plan)
   })
@@ -48,24 +48,33 @@ fn filter_of(query: FilterQuery) -> Filter {
   Filter { asn: query.asn, among }
 }
 
-// Loads what the domestic pairs depend on. The filter may only name domestic networks.
-fn load(author: Author, filter: Filter) -> Topology {
+// Does the `work` on what the domestic pairs depend on. The filter may only name domestic networks.
+fn answer<R: Copy + Owned>(
+  author: Author,
+  request: http.Request,
+  filter: Filter,
+  work: pure fn(take Region) -> R fails error.Error,
+) -> R {
   var named = List<Int>()
   if filter.asn is some(asn) { named.push(asn) }
   if filter.among is some(among) {
     for asn in among { named.push(asn) }
   }
 
-  study = database.snapshot(tx => {
-    loading.load_above(author, edit tx, loading.domestic(author, edit tx) + named)
-  })
+  turns.answer(
+    author,
+    request,
+    tx => loading.load_above(author, edit tx, loading.domestic(author, edit tx) + named),
+    part => {
+      study = part.topology()
+      networks = named.map(asn => study.networks[error.found(study.number_of(asn))])
+      if networks.first_where(network => network.country != study.home) is some(foreign) {
+        fail error.new(422, "AS{foreign.asn} isn't in the study's country", code: "not_domestic")
+      }
 
-  networks = named.map(asn => study.networks[error.found(study.number_of(asn))])
-  if networks.first_where(network => network.country != study.home) is some(foreign) {
-    fail error.new(422, "AS{foreign.asn} isn't in the study's country", code: "not_domestic")
-  }
-
-  study
+      work(Region(study))
+    },
+  )
 }
 
 fn list_ranking(
@@ -75,8 +84,7 @@ fn list_ranking(
   paging: Paging,
 ) -> Ranking {
   (filter, window) = (filter_of(query), window_of(paging))
-  study = load(author, filter)
-  request.compute(() => rankings.rank(Region(study), filter, window))
+  answer(author, request, filter, region => rankings.rank(region, filter, window))
 }
 
 type StepCount = Int where 1 <= it <= 20
@@ -84,6 +92,5 @@ data PlanQuery is http.Query { steps: StepCount = 5 }
 
 fn show_plan(author: Author, request: http.Request, query: FilterQuery, wanted: PlanQuery) -> Plan {
   filter = filter_of(query)
-  study = load(author, filter)
-  request.compute(() => plans.plan(Region(study), filter, wanted.steps))
+  answer(author, request, filter, region => plans.plan(region, filter, wanted.steps))
 }

@@ -6,13 +6,13 @@ import server/owned
 import server/verbs { Verbs }
 import ./access { Author, Identity }
 import ./choices { Choice, Window }
-import ./database
 import ./loading
 import ./terms { Asn, parse_asn }
 import ./topology { Network, Prediction }
+import ./turns
 
 pub fn add_routes(edit router: http.Router<Identity>) {
-  router.with(terms.analysis_limits, group => {
+  router.with(turns.question_limits, group => {
     group.read("GET /studies/:study/routes/:from", list_routes)
     group.read("GET /studies/:study/routes/:from/:to", show_route)
     group.read("GET /studies/:study/routes/:from/:to/choices", list_choices)
@@ -20,9 +20,15 @@ pub fn add_routes(edit router: http.Router<Identity>) {
 }
 
 fn show_route(author: Author, request: http.Request, from: Asn, to: Asn) -> Prediction {
-  loaded = database.snapshot(tx => loading.load_above(author, edit tx, [from, to]))
-  (source, destination) = (error.found(loaded.number_of(from)), error.found(loaded.number_of(to)))
-  request.compute(() => loaded.predict(source, destination))
+  turns.answer(
+    author,
+    request,
+    tx => loading.load_above(author, edit tx, [from, to]),
+    part => {
+      loaded = part.topology()
+      loaded.predict(error.found(loaded.number_of(from)), error.found(loaded.number_of(to)))
+    },
+  )
 }
 
 // One network's routes to every other, in the order of their AS numbers.
@@ -32,18 +38,27 @@ fn list_routes(
   from: Asn,
   paging: owned.Wanted<100>,
 ) -> Page<Prediction> {
-  (others, loaded) = database.snapshot(tx => {
-    page = tx.page<Network>(author.networks().where("asn <> {from}"), "asn", paging.page())
-    ends = page.items.map(network => Int(network.asn)) + [from]
-    (page, loading.load_above(author, edit tx, ends))
-  })
+  turns.answer(
+    author,
+    request,
+    tx => {
+      page = tx.page<Network>(author.networks().where("asn <> {from}"), "asn", paging.page())
+      ends = page.items.map(network => Int(network.asn)) + [from]
+      (page, loading.load_above(author, edit tx, ends))
+    },
+    ((others, part)) => {
+      loaded = part.topology()
+      source = error.found(loaded.number_of(from))
+      items = others.items.map(other => {
+        loaded.predict(
+          source,
+          loaded.number_of(other.asn) else panic("it was loaded with its page"),
+        )
+      })
 
-  source = error.found(loaded.number_of(from))
-  items = request.compute(() => others.items.map(other => {
-    loaded.predict(source, loaded.number_of(other.asn) else panic("it was loaded with its page"))
-  }))
-
-  Page { items, next: others.next }
+      Page { items, next: others.next }
+    },
+  )
 }
 
 type Paging = owned.Wanted<100>
@@ -70,8 +85,15 @@ fn list_choices(
   (first, last, window) = (end_of(from), end_of(to), window_of(paging))
   if first == last { fail error.bad_request("AS{first} can't be at both ends") }
 
-  loaded = database.snapshot(tx => loading.load_above(author, edit tx, [first, last]))
-  source = error.found(loaded.number_of(first))
-  destination = error.found(loaded.number_of(last))
-  request.compute(() => choices.list(loaded, source, destination, window))
+  turns.answer(
+    author,
+    request,
+    tx => loading.load_above(author, edit tx, [first, last]),
+    part => {
+      loaded = part.topology()
+      source = error.found(loaded.number_of(first))
+      destination = error.found(loaded.number_of(last))
+      choices.list(loaded, source, destination, window)
+    },
+  )
 }

@@ -13,8 +13,8 @@ pub type Asn = Int where 1 <= it <= 4_294_967_295
 
 pub fn parse_asn(text: Str) -> Asn? { Asn.of(try text.to_int()) }
 
-// For routes that take a list of rows. A body this large holds about 25,000 relationships.
-pub const batch_limits = http.Options { max_body: 1 << 20, cpu: 2s }
+pub const max_body = 65_536
+pub const max_batch = 1 << 20
 
-// For routes that load a study's graph and work out its paths.
-pub const analysis_limits = http.Options { time_limit: 60s, cpu: 2s, memory: 512 << 20 }
+// For routes that take a list of rows. A body this large holds about 25,000 relationships.
+pub const batch_limits = http.Options { max_body: max_batch, cpu: 2s }

@@ -61,12 +61,12 @@ def holding(locks):
         yield
 
 
-def wait_for_a_queue():
+def wait_for_a_queue(size=1):
     deadline = time.time() + PROMPTLY
-    while sql("""
+    while int(sql("""
         select count(*) from pg_stat_activity
-        where datname = current_database() and wait_event_type = 'Lock'""") == "0":
-        assert time.time() < deadline, "no request waited for a lock"
+        where datname = current_database() and wait_event_type = 'Lock'""")) < size:
+        assert time.time() < deadline, "too few requests waited for a lock"
 
 
 def call(token, path, body=None, status=200, method=None, within=None):

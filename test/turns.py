@@ -10,6 +10,7 @@ from service import add_researcher, call, holding, network, new_service, wait_fo
 from shapes import add, add_reports, add_small, two_at_home
 
 AT_ONCE = 24
+PROBES = 700  # more than the server would run at once by default
 QUESTIONS = [
     "routes/1", "routes/1/2", "routes/1/2/choices", "detours", "peering-preview/1/2", "peering-ranking",
     "peering-plan", "observations", "comparison"]
@@ -21,14 +22,15 @@ failures = []
 
 def expect_fair(name, locks, requests):
     """Each request is the arguments of a `call`."""
-    with contextlib.redirect_stdout(io.StringIO()), concurrent.futures.ThreadPoolExecutor(AT_ONCE) as pool:
+    with contextlib.redirect_stdout(io.StringIO()), concurrent.futures.ThreadPoolExecutor(len(requests)) as pool:
         with holding(locks):
             replies = [pool.submit(call, *request) for request in requests]
             wait_for_a_queue()
             time.sleep(0.3)  # for the rest to arrive
             try:
-                call(probe, f"{small}/observations", {"path": [1, 9, 2]}, 201, within=5)
-                call(bo, f"{small}/networks", within=5)
+                for _ in range(10):
+                    call(probe, f"{small}/observations", {"path": [1, 9, 2]}, 201, within=5)
+                    call(bo, f"{small}/networks", within=5)
             except SystemExit:
                 failures.append(name)
         for reply in replies:
@@ -49,7 +51,7 @@ with new_service() as ann:
     expect_fair("questions in many studies", "lock relationship", [(ann, f"{study}/detours") for study in studies])
 
     batch = {"networks": [network(3, "CL")]}
-    hosts = [call(ann, f"{larger}/probes", {"name": "probe", "asn": 1}, 201)["token"] for _ in range(AT_ONCE)]
+    hosts = [call(ann, f"{larger}/probes", {"name": "probe", "asn": 1}, 201)["token"] for _ in range(PROBES)]
     for name, requests in [
         ("batches", [(ann, f"{larger}/networks", batch, 204)] * AT_ONCE),
         ("reports of many probes", [(host, f"{larger}/observations", {"path": [1, 2]}, 201) for host in hosts]),
