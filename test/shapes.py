@@ -44,3 +44,8 @@ def add_tower(token):
         union select 1 + abs(hashint4(10 * b + n)::bigint) % (b - 1), b
           from generate_series(2, 99000) b, generate_series(1, 9) n
         union select 99000, generate_series(200001, 200500) order by 2""")
+
+
+def add_fan(token):
+    """Each of 99,998 networks is a provider of both AS1 and AS2."""
+    return add(token, two_at_home(100_000), "select * from generate_series(3, 100000) a, generate_series(1, 2) b")
