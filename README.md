@@ -187,7 +187,9 @@ unique key (10).
 - How long a page of choices takes. test/choices.py expects one within 10 s in three studies of 100,000
   networks. It takes about as long as the one route, 0.7 s. A page of 100 paths that each pass through
   nearly every network is 110 MB, and takes about 2 s.
-- That a comparison's limit counts each destination once (test/repeats.py).
+- That a comparison's limit counts each destination once (test/repeats.py), and that 100,000 reports with
+  one destination are counted within 10 s, however long the prediction or busy the networks
+  (test/comparisons.py). They take 1 to 3 s.
 - That the quotas' counts, which triggers keep, are those of the rows (11).
 - That a small write or a prediction reads few rows of a large study (11, 12), and only on Postgres 15.
   test/reads.py counts them for four shapes of study, with no statistics, true ones and wrong ones.

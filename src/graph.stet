@@ -81,7 +81,8 @@ pub fn Graph.add(edit self, link: Link) {
   }
 }
 
-// Returns what `to` is to `from`, if they have a link.
+// Returns what `to` is to `from`, if they have a link. It goes through all of `to`'s neighbors, so
+// to ask about the same networks many times, use a LinkSet.
 pub fn Graph.step(self, from: Size, to: Size) -> Via? {
   require to < @size()
   claim if result is some(via) {
@@ -93,6 +94,30 @@ pub fn Graph.step(self, from: Size, to: Size) -> Via? {
   if @listeners(to, :customer).has(from) { return :customer }
   if @listeners(to, :peer).has(from) { return :peer }
   if @listeners(to, :provider).has(from) { :provider } else { none }
+}
+
+// Finds a link at once, however many neighbors its networks have.
+pub type LinkSet { pub readonly graph: read Graph, links: Set<Link> }
+  claim every link: Link { @links.has(link) == @graph.links.has(link) }
+
+pub fn LinkSet.new(graph: Graph) -> LinkSet {
+  claim identical(result.graph, graph)
+
+  LinkSet { graph, links: Set.of(graph.links) }
+}
+
+// Returns what `to` is to `from`, if they have a link.
+pub fn LinkSet.step(self, from: Size, to: Size) -> Via? {
+  claim if result is some(via) {
+    is_step(@graph.links, from, via, to)
+  } else {
+    every via: Via { not is_step(@graph.links, from, via, to) }
+  }
+
+  if @links.has(Link { a: from, kind: :provider_of, b: to }) { return :customer }
+  if @links.has(Link { a: to, kind: :provider_of, b: from }) { return :provider }
+  if @links.has(Link { a: from, kind: :peer_of, b: to }) { return :peer }
+  if @links.has(Link { a: to, kind: :peer_of, b: from }) { :peer } else { none }
 }
 
 // Returns the networks that have `network` as a customer, a peer or a provider, as `via` says.

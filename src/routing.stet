@@ -257,6 +257,7 @@ pub fn Routes.path(self, source: Size) -> List<Size>? {
     path.first() == source and path.last() == @destination and follows(@search.best, path)
   }
 
+  claim if result is some(path) and @from(source) is some(route) { path.size == route.hops + 1 }
   claim if result is some(path) and @from(source) is some(route) and path.size > 1 {
     is_step(@graph.links, source, route.via, path[1])
   }

@@ -221,6 +221,19 @@ pub fn Topology.describe(self, routes: Routes, from: Size) -> Prediction {
   }
 }
 
+// Whether this is the predicted path from `from`. That may be far longer, and then isn't followed.
+pub fn Topology.is_predicted(self, routes: Routes, from: Size, seen: [Asn]) -> Bool {
+  proved require @gives(routes)
+  claim result
+    == (@path(@networks[from].asn, @networks[routes.destination].asn) is some(path)
+      and path == seen)
+
+  route = routes.from(from) else return false
+  route.hops + 1 == seen.size
+    and routes.path(from) is some(path)
+    and path.map(number => @networks[number].asn) == seen
+}
+
 // Lists the foreign countries between a path's two ends, in the order that it first enters them.
 // A network that the study lacks has no known country.
 pub fn Topology.countries_abroad(self, path: [Asn]) -> List<Country> {

@@ -2,7 +2,7 @@
 part proofs/verdicts
 
 import json { Json }
-import ./graph { Via, has_one_link_for_each_pair }
+import ./graph { LinkSet, Via, has_one_link_for_each_pair }
 import ./observations { Observation }
 import ./relationships { Relationship }
 import ./routing { Routes, climbs_crosses_descends }
@@ -56,20 +56,31 @@ spec fn is_predicted_for(study: Topology, seen: [Asn], predicted: Prediction?) -
     }
 }
 
-fn judge(study: Topology, seen: [Asn], predicted: Prediction?) -> Verdict {
-  claim if has_one_link_for_each_pair(study.graph.links)
-      and is_predicted_for(study, seen, predicted) {
-    result == verdict_of(study, seen)
-  }
+// They're the routes to the path's last network, or none if the study lacks that.
+spec fn lead_to_end_of(study: Topology, routes: Routes?, seen: [Asn]) -> Bool {
+  seen.size > 0
+    and if routes is some(known) {
+      study.gives(known) and study.number_of(seen[seen.size - 1]) == known.destination
+    } else {
+      study.number_of(seen[seen.size - 1]) is none
+    }
+}
+
+// The size limit only counts destinations, so this may take no longer than the path that was seen.
+fn judge(study: Topology, links: LinkSet, routes: Routes?, seen: [Asn]) -> Verdict {
+  proved require identical(links.graph, study.graph) and lead_to_end_of(study, routes, seen)
+  claim if has_one_link_for_each_pair(study.graph.links) { result == verdict_of(study, seen) }
 
   proof predicted_path_is_allowed(study, seen)
-  if predicted?.path is some(path) and path == seen { return :matches }
+  if routes is some(known) and study.is_predicted(known, source_of(study, seen), seen) {
+    return :matches
+  }
 
   var steps = List<Via>()
   for at in 1..seen.size {
     from = study.number_of(seen[at - 1]) else return :unknown_link
     to = study.number_of(seen[at]) else return :unknown_link
-    steps.push(study.graph.step(from, to) else return :unknown_link)
+    steps.push(links.step(from, to) else return :unknown_link)
   }
 
   proof allowed_by_its_steps(study, seen, steps)
@@ -80,6 +91,10 @@ fn judge(study: Topology, seen: [Asn], predicted: Prediction?) -> Verdict {
   }
 
   :other_route
+}
+
+fn source_of(study: Topology, seen: [Asn]) -> Size {
+  study.number_of(seen[0]) else panic("a probe's network can't be deleted")
 }
 
 fn destination_of(observation: Observation) -> Asn {
@@ -94,7 +109,7 @@ spec fn Judged.is_of(self, study: Topology, seen: Observation, keeps_predictions
 }
 
 // Returns the verdicts in the observations' order. Those with the same destination share one
-// search. A whole study's predictions might not fit in memory, so they're only kept if asked for.
+// search. A prediction can be very long, so it's only written out if asked for.
 fn judge_each(study: Topology, all: [Observation], keeps_predictions: Bool) -> List<Judged> {
   claim if fails { study.is_too_large(all.size) }
   claim if succeeds {
@@ -117,6 +132,7 @@ fn judge_each(study: Topology, all: [Observation], keeps_predictions: Bool) -> L
   prove if study.is_too_large(searches) { study.is_too_large(all.size) }
   study.check_effort(searches)
 
+  links = LinkSet(study.graph)
   var results: List<Judged?> = List.filled(all.size, none)
   for asn, group in by_destination {
     invariant results.size == all.size and every done, found in results {
@@ -135,19 +151,13 @@ fn judge_each(study: Topology, all: [Observation], keeps_predictions: Bool) -> L
       }
 
       seen = all[at].path
-      predicted: Prediction? = if routes is some(known) {
-        study.describe(
-          known,
-          study.number_of(seen[0]) else panic("a probe's network can't be deleted"),
-        )
+      predicted: Prediction? = if keeps_predictions and routes is some(known) {
+        study.describe(known, source_of(study, seen))
       } else {
         none
       }
 
-      results[at] = Judged {
-        verdict: judge(study, seen, predicted),
-        predicted: if keeps_predictions { predicted } else { none },
-      }
+      results[at] = Judged { verdict: judge(study, links, routes, seen), predicted }
     }
   }
 
