@@ -81,7 +81,7 @@ def call(token, path, body=None, status=200, method=None, within=None):
     except TimeoutError:
         raise SystemExit(f"{request.get_method()} {path} wasn't answered within {within} s")
     text = reply.read()
-    assert reply.status == status, (path, reply.status, text[:300])
+    assert reply.status in (status if isinstance(status, tuple) else [status]), (path, reply.status, text[:300])
     if body is None:
         print(f"{time.time() - started:6.2f} s  {request.get_method()} {path}", flush=True)
     return json.loads(text) if text else None
