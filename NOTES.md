@@ -1,7 +1,10 @@
 # Notes
 
 ## Open questions about the spec
-None.
+- Should a comparison's limit be lower too? Its ticket keeps it as it is, and rule 17 promises an answer.
+  So one with 2,800 destinations among a million relationships is answered, but takes 90 s or more.
+- May a refusal wait its turn? A question's size is only known once it's loaded. So one that's too large
+  can wait over a minute for its 422, though only behind other large questions that are being answered.
 
 ## Rules that must always hold
 1. A predicted path climbs through providers, crosses at most one peer link and then only descends.
@@ -30,6 +33,8 @@ None.
 15. A parameter that I send is either used or refused, and never ignored.
 16. My small study stays quick, whatever another researcher stores or deletes, and my requests don't
     fail because of theirs.
+17. A question that the service accepts gets its exact answer, and one that's too large is refused
+    without my waiting a minute.
 
 ## Other rules
 - A route through a peer beats one through a provider. Next the shorter route wins, and then the
@@ -61,9 +66,9 @@ None.
   10,000 probes and 100,000 observations. A write past a quota gets 409, and a batch over 1 MiB 413.
 - Probes share their study's quota. One can use all of it, and the others then get 409 until the author
   deletes some observations, or that probe.
-- A question gets 422 if its destinations, times the networks and links that they depend on, are over
-  3 billion. A preview counts double. A comparison counts each destination once, however many
-  observations repeat it. Rankings and plans have a limit of their own, in README.md.
+- A comparison gets 422 if its destinations, times the networks and links that they depend on, are over
+  3 billion. It counts each destination once, however many observations repeat it. The other
+  questions' limits are in README.md.
 - A researcher's requests take turns, in each copy of the server. At once, they can have two questions
   at work in studies of over 10,000 rows, and four in smaller ones. They can have four writes, and two
   to any one study. A study's probes can have two more between them.

@@ -90,15 +90,26 @@ Each step of a plan is the candidate that would head the ranking if the earlier 
 and the plan ends early when none gains. It goes step by step, so another set of agreements may do
 better.
 
-Both routes refuse a study at once, with 422 `too_large`, if *domestic* × (*size* + 40 × *cones*) is
-over 600 million, whatever the filters and steps:
-- *domestic* is the number of domestic networks.
-- *size* counts those and all the networks above them (their providers, and so on up), and the
-  relationships among them all. No other network counts.
-- *cones* adds up the domestic networks' customer cones. A cone is a network and all that are below it,
-  and each of those counts once, and once more for each of its providers.
+A question about all the domestic pairs is refused promptly, with 422 `too_large`, if any of its numbers
+here is over the limit. Filters, steps and pages make no difference.
 
-400 domestic networks in three tiers have cones of about 7,000, so they fit under the whole internet.
+| Question | Number | Limit |
+|-|-|-|
+| The detours, a ranking or a plan | *domestic* × *relationships* | 200 million |
+| A preview | *domestic* × *relationships* | 100 million |
+| The detours | *domestic* × *size* | 3 billion |
+| A preview | *domestic* × *size* | 1.5 billion |
+| A ranking or a plan | *domestic* × (*size* + 40 × *cones*) | 600 million |
+
+- *domestic* is the number of domestic networks.
+- *relationships* counts those among the domestic networks and all that are above them (their providers,
+  and so on up). A preview adds its own two networks, and all that are above those. No other counts.
+- *size* is the number of those networks, plus *relationships*.
+- *cones* adds up the domestic networks' customer cones, among those same networks. A cone is a network
+  and all that are below it, and each of those counts once, and once more for each of its providers.
+
+400 domestic networks in three tiers have cones of about 7,000, so they can be ranked under as many as
+500,000 relationships.
 
 | Verdict | The observed path |
 |-|-|
@@ -137,7 +148,8 @@ The numbers are those of the rules in NOTES.md.
 - A question loads only a part of its study. That gives the same paths and choices as the whole study,
   as long as the part has the two ends, all the networks above them, and the relationships among them
   all (src/proofs/paths.stet, src/proofs/choices.stet).
-- The detours and a preview are refused as too large just when they're over the limit in NOTES.md.
+- The detours and a preview are refused as too large just when they're over a limit above. A ranking or
+  a plan is refused if it's over the limit on *relationships*.
 - The function that adds an observation is only given paths that start at the probe's network (7).
 
 **Where the proofs stop:**
@@ -145,9 +157,8 @@ The numbers are those of the rules in NOTES.md.
   The pages of the other lists are left to the checks below.
 - The verdicts, and that no choice is missing (even the `preferred` one), rely on the database to keep
   rule 6.
-- They say that an answer is right, but not that one comes in time. A question that's under its size
-  limit can still get 504 after a minute. REVIEWS.md has a preview and a comparison that did.
-- They don't say just when a comparison, a ranking or a plan is refused as too large.
+- They say that an answer is right, but not how soon it comes (17).
+- They don't say just when a comparison is refused as too large, or when a ranking or a plan isn't.
 - `abroad` is proved to have the right countries. That each comes once, in the order of the path, is
   only tested.
 
@@ -179,11 +190,14 @@ unique key (10).
   the columns that they're sorted by, which covers any rows, and another follows pages of every size.
 - Quotas, and requests that race. test/largest.py fills a study to all of its quotas. With 500 domestic
   networks among 100,000, its detours take about 0.3 s, and deleting it 3 to 7 s.
-- When a ranking or a plan is refused, and how long it takes. test/peerings.py tries two shapes of study
+- When a ranking or a plan is refused, and how long it takes. test/peerings.py tries three shapes of study
   on each side of the limit. With 400 domestic networks in three tiers, among 80,000 and with 500,000
   relationships, it expects a page within 10 s and 20 steps within a minute. They take about 2 s and
   4 s. If all 80,000 are above the domestic networks, a page takes as long as the detours, 10 to 20 s.
   At the limit, the slowest plan that was tried by hand took 45 s.
+- That what's too large is refused within 10 s, and the rest is answered (17). test/tower.py expects the
+  refusals under 990,000 relationships. slow/limits.py finds the largest question of each kind that's
+  accepted, in three shapes that are slow to search. They took 6 to 42 s, and a comparison 93 s.
 - How long a page of choices takes. test/choices.py expects one within 10 s in three studies of 100,000
   networks. It takes about as long as the one route, 0.7 s. A page of 100 paths that each pass through
   nearly every network is 110 MB, and takes about 2 s.

@@ -42,6 +42,12 @@ with new_service() as ann:
     requests = [(token, f"{study}/routes/80000") for token, study in ladders] + [(ann, f"{tower}/routes/200001")]
     assert all(len(page["items"]) == 100 for page in burst("16 pages of routes", requests * 4))
 
+    # These have the most to read: 100,000 reports of 64 networks each.
+    for token, study in ladders:
+        add_reports(token, study, "select 1 || array(select generate_series(79938, 80000)) from generate_series(1, 100000)")
+    tallies = burst("12 comparisons", [(token, f"{study}/comparison") for token, study in ladders] * 4)
+    assert all(tally["unknown_link"] == 100_000 for tally in tallies)
+
     # A study with few rows can take long too.
     flat = [(token, add(token, "select generate_series(1, 10000), 'CL'", "values (1, 2)")) for token in others]
     requests = [(token, f"{study}/peering-preview/3/4") for token, study in flat]

@@ -42,8 +42,11 @@ pub spec fn Cone.is_of(self, study: Topology) -> Bool {
 
 pub fn Region.new(take study: Topology) -> Region {
   claim if succeeds { identical(result.study, old study) }
+  claim if (old study).is_too_large_to_survey((old study).domestic().size) { fails }
 
   (domestic, foreign) = (study.domestic(), study.foreign_flags())
+  study.check_survey_effort(domestic.size)
+
   cones = cones_of(study, domestic)
   networks = surroundings(study.graph, cones)
   var ways = List<List<Way?>>()

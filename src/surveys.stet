@@ -130,7 +130,7 @@ spec fn stays_at_home(study: Topology, path: [Size], from: Asn, to: Asn) -> Bool
 
 pub fn detours(study: Topology, window: Window) -> Detours {
   spec pairs = domestic_pairs(study)
-  claim fails == study.is_too_large(study.domestic().size)
+  claim fails == study.is_too_large_to_survey(study.domestic().size)
   claim if succeeds {
     result.totals.are_of(study, pairs)
       and listed_pairs(result.items) == window.page_of(going_abroad(study, pairs))
@@ -139,7 +139,7 @@ pub fn detours(study: Topology, window: Window) -> Detours {
   }
 
   (domestic, foreign) = (study.domestic(), study.foreign_flags())
-  study.check_effort(domestic.size)
+  study.check_survey_effort(domestic.size)
 
   domestic_graph = without_foreign_links(study.graph, foreign)
   var totals = Totals {}, pager = Pager(window), items = List<Detour>()
@@ -302,7 +302,7 @@ spec fn Preview.counts(self, study: Topology, agreed: Topology, pairs: [Pair]) -
 // Says what would become of the domestic pairs if a and b, who have no relationship, were peers.
 pub fn preview(study: Topology, a: Size, b: Size, window: Window) -> Preview {
   spec pairs = domestic_pairs(study)
-  claim fails == study.is_too_large(2 * study.domestic().size)
+  claim fails == study.is_too_large_to_survey(2 * study.domestic().size)
   claim if succeeds and study.with_peering(a, b) returns peered {
     result.counts(study, peered, pairs)
       and changed_pairs(result.items) == window.page_of(changing(study, peered, pairs))
@@ -311,7 +311,7 @@ pub fn preview(study: Topology, a: Size, b: Size, window: Window) -> Preview {
   }
 
   (domestic, foreign) = (study.domestic(), study.foreign_flags())
-  study.check_effort(2 * domestic.size)
+  study.check_survey_effort(2 * domestic.size)
 
   agreed = study.with_peering(a, b)
   var preview = Preview {}, pager = Pager(window)

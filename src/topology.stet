@@ -12,6 +12,10 @@ import ./terms { Asn, Country }
 // The most destinations times networks and links that one request may search.
 const max_effort = 3_000_000_000
 
+// In a large graph, a link can take ten times as long to search as a network that has none. So the
+// questions about all domestic pairs also have this limit, on searches times links.
+const max_survey_effort = 200_000_000
+
 pub data Network { asn: Asn, country: Country }
 pub Network is Row
 
@@ -117,7 +121,7 @@ pub spec fn Topology.is_too_large(self, destinations: Int) -> Bool {
   destinations * (@networks.size + @graph.links.size) > 3_000_000_000
 }
 
-// Refuses at once a question that would otherwise keep a core busy until its time ran out.
+// Refuses at once a question that would otherwise keep a core busy for too long.
 pub fn Topology.check_effort(self, destinations: Size) {
   claim fails == @is_too_large(destinations)
 
@@ -126,6 +130,23 @@ pub fn Topology.check_effort(self, destinations: Size) {
     fail error.new(
       422,
       "{destinations} destinations among {size} networks and links are too many for one request",
+      code: "too_large",
+    )
+  }
+}
+
+pub spec fn Topology.is_too_large_to_survey(self, searches: Int) -> Bool {
+  @is_too_large(searches) or searches * @graph.links.size > 200_000_000
+}
+
+pub fn Topology.check_survey_effort(self, searches: Size) {
+  claim fails == @is_too_large_to_survey(searches)
+
+  @check_effort(searches)
+  if searches * @graph.links.size > max_survey_effort {
+    fail error.new(
+      422,
+      "{searches} destinations among {@graph.links.size} links are too many for one request",
       code: "too_large",
     )
   }

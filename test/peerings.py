@@ -93,6 +93,13 @@ def at_the_limit(token):
     add_links(token, study, [(246, "provider_of", 247)])
     expect_too_large(token, study)
 
+    # Peers add nothing to a cone, so here it's the limit on relationships that's met first.
+    *links, last = [(a, "peer_of", b) for a in range(1, 1_001) for b in range(a + 1, 1_001)][:200_001]
+    study = add(token, range(1, 1_001), links)
+    assert call(token, f"{study}/peering-ranking")["before"] == totals(400_000, 0, 599_000)
+    add_links(token, study, [last])
+    expect_too_large(token, study)
+
 
 with new_service() as ann:
     eighteen_providers(ann)
