@@ -209,7 +209,7 @@ unique key (10).
   test/reads.py counts them for four shapes of study, with no statistics, true ones and wrong ones.
   A page of relationships can still read its whole study once.
 - That one researcher's requests don't hold up another's (16). test/turns.py piles up each kind behind a
-  lock. slow/bursts.py sends 24 routes at once in a study near the quotas, which take about 35 s in
+  lock. slow/bursts.py sends 24 routes at once in a study near the quotas, which take 20 to 35 s in
   all, and then the long questions of four researchers. Another's small requests waited 1.2 s at most.
 - That a small study stays quick beside a large one, and after that's deleted (16), and only on Postgres
   15. test/leftovers.py times each kind of request against a service that has nothing else.

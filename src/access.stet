@@ -21,8 +21,8 @@ import ./terms { Asn }
 pub type Role = probe | researcher | admin
 
 // Who signed in, and by which stored token. A request may then wait, as for its turn at a study, so
-// each `admit` below looks for that token again once it has its locks.
-// Those with the same `share` take turns as one, so that many probes can't crowd anyone out.
+// each `admit` below looks for that token again once it has its locks. Callers with the same
+// `share` take turns as one, so that a study's many probes can't crowd anyone out.
 pub type Identity { account: Text, share: Text, token_hash: List<u8> = [] }
 
 data TokenOwner is Row { id: Int }

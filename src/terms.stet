@@ -13,8 +13,9 @@ pub type Asn = Int where 1 <= it <= 4_294_967_295
 
 pub fn parse_asn(text: Str) -> Asn? { Asn.of(try text.to_int()) }
 
+// The most bytes in a request's body, and in one that's a list of rows.
 pub const max_body = 65_536
 pub const max_batch = 1 << 20
 
-// For routes that take a list of rows. A body this large holds about 25,000 relationships.
+// For routes that take a list of rows. A batch holds up to about 25,000 relationships.
 pub const batch_limits = http.Options { max_body: max_batch, cpu: 2s }
