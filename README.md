@@ -95,8 +95,8 @@ here is over the limit. Filters, steps and pages make no difference.
 
 | Question | Number | Limit |
 |-|-|-|
-| The detours, a ranking or a plan | *domestic* × *relationships* | 200 million |
-| A preview | *domestic* × *relationships* | 100 million |
+| The detours, a ranking or a plan | *domestic* × (*relationships* + 3 × *foreign*) | 300 million |
+| A preview | *domestic* × (*relationships* + 3 × *foreign*) | 150 million |
 | The detours | *domestic* × *size* | 3 billion |
 | A preview | *domestic* × *size* | 1.5 billion |
 | A ranking or a plan | *domestic* × (*size* + 40 × *cones*) | 600 million |
@@ -104,12 +104,13 @@ here is over the limit. Filters, steps and pages make no difference.
 - *domestic* is the number of domestic networks.
 - *relationships* counts those among the domestic networks and all that are above them (their providers,
   and so on up). A preview adds its own two networks, and all that are above those. No other counts.
-- *size* is the number of those networks, plus *relationships*.
+- *foreign* is the number of those networks that are in another country.
+- *size* is *domestic* + *foreign* + *relationships*.
 - *cones* adds up the domestic networks' customer cones, among those same networks. A cone is a network
   and all that are below it, and each of those counts once, and once more for each of its providers.
 
 400 domestic networks in three tiers have cones of about 7,000, so they can be ranked under as many as
-500,000 relationships.
+80,000 networks and 500,000 relationships.
 
 | Verdict | The observed path |
 |-|-|
@@ -149,7 +150,7 @@ The numbers are those of the rules in NOTES.md.
   as long as the part has the two ends, all the networks above them, and the relationships among them
   all (src/proofs/paths.stet, src/proofs/choices.stet).
 - The detours and a preview are refused as too large just when they're over a limit above. A ranking or
-  a plan is refused if it's over the limit on *relationships*.
+  a plan is refused if it's over the first of them.
 - The function that adds an observation is only given paths that start at the probe's network (7).
 
 **Where the proofs stop:**
@@ -197,7 +198,7 @@ unique key (10).
   At the limit, the slowest plan that was tried by hand took 45 s.
 - That what's too large is refused within 10 s, and the rest is answered (17). test/tower.py expects the
   refusals under 990,000 relationships. slow/limits.py finds the largest question of each kind that's
-  accepted, in three shapes that are slow to search. They took 6 to 42 s, and a comparison 93 s.
+  accepted, in three shapes that are slow to search. They took up to 43 s, and a comparison 3 minutes.
 - How long a page of choices takes. test/choices.py expects one within 10 s in three studies of 100,000
   networks. It takes about as long as the one route, 0.7 s. A page of 100 paths that each pass through
   nearly every network is 110 MB, and takes about 2 s.

@@ -12,9 +12,10 @@ import ./terms { Asn, Country }
 // The most destinations times networks and links that one request may search.
 const max_effort = 3_000_000_000
 
-// In a large graph, a link can take ten times as long to search as a network that has none. So the
-// questions about all domestic pairs also have this limit, on searches times links.
-const max_survey_effort = 200_000_000
+// The questions about all domestic pairs have a lower limit too, which counts what's slow to
+// search: the links, and the foreign networks, which are slowest as one long chain.
+const max_survey_effort = 300_000_000
+const foreign_weight = 3
 
 pub data Network { asn: Asn, country: Country }
 pub Network is Row
@@ -136,17 +137,19 @@ pub fn Topology.check_effort(self, destinations: Size) {
 }
 
 pub spec fn Topology.is_too_large_to_survey(self, searches: Int) -> Bool {
-  @is_too_large(searches) or searches * @graph.links.size > 200_000_000
+  @is_too_large(searches)
+    or searches * (@graph.links.size + 3 * (@networks.size - @domestic().size)) > 300_000_000
 }
 
 pub fn Topology.check_survey_effort(self, searches: Size) {
   claim fails == @is_too_large_to_survey(searches)
 
   @check_effort(searches)
-  if searches * @graph.links.size > max_survey_effort {
+  (links, foreign) = (@graph.links.size, @networks.size - @domestic().size)
+  if searches * (links + foreign_weight * foreign) > max_survey_effort {
     fail error.new(
       422,
-      "{searches} destinations among {@graph.links.size} links are too many for one request",
+      "{searches} searches of {links} links and {foreign} foreign networks are too many",
       code: "too_large",
     )
   }

@@ -94,9 +94,9 @@ def at_the_limit(token):
     expect_too_large(token, study)
 
     # Peers add nothing to a cone, so here it's the limit on relationships that's met first.
-    *links, last = [(a, "peer_of", b) for a in range(1, 1_001) for b in range(a + 1, 1_001)][:200_001]
+    *links, last = [(a, "peer_of", b) for a in range(1, 1_001) for b in range(a + 1, 1_001)][:300_001]
     study = add(token, range(1, 1_001), links)
-    assert call(token, f"{study}/peering-ranking")["before"] == totals(400_000, 0, 599_000)
+    assert call(token, f"{study}/peering-ranking")["before"] == totals(600_000, 0, 399_000)
     add_links(token, study, [last])
     expect_too_large(token, study)
 
